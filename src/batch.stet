@@ -17,13 +17,6 @@ pub fn Batch.new(separator: [u8]) -> Batch {
 
 pub fn Batch.is_empty(self) -> Bool { @count == 0 }
 
-// Returns the size that `bytes` would have after `push(record)`.
-pub fn Batch.size_with(self, record: [u8]) -> Int {
-  claim result == (@records + [record]).join(@separator).size
-
-  if @is_empty() { record.size } else { @bytes.size + @separator.size + record.size }
-}
-
 pub fn Batch.push(edit self, record: [u8]) {
   claim @records == old @records + [record] and @separator == old @separator
 
@@ -31,4 +24,34 @@ pub fn Batch.push(edit self, record: [u8]) {
   @bytes.extend(record)
   @count += 1
   @records = proof_only(@records + [record])
+}
+
+// Moves all of `other`'s records to the end of this batch.
+pub fn Batch.take_all(edit self, edit other: Batch) {
+  proved require other.separator == @separator
+  claim @records == old @records + old other.records and other.records == []
+  claim @separator == old @separator and other.separator == old other.separator
+
+  proof join_of_both(@records, other.records, @separator)
+  if not @is_empty() and not other.is_empty() { @bytes.extend(@separator) }
+  @bytes.extend(other.bytes)
+  @count += other.count
+  @records = proof_only(@records + other.records)
+  other.clear()
+}
+
+pub fn Batch.clear(edit self) {
+  claim @records == [] and @separator == old @separator
+
+  @bytes.clear()
+  @count = 0
+  @records = proof_only([])
+}
+
+pub proof fn join_of_both(a: [List<u8>], b: [List<u8>], separator: [u8]) {
+  claim if a.size > 0 and b.size > 0 {
+    (a + b).join(separator) == a.join(separator) + separator + b.join(separator)
+  }
+
+  if b.size > 1 { join_of_both(a, b[..b.size - 1], separator) }
 }

@@ -1,16 +1,33 @@
 // Decides which records go in which part.
+//
+// A group is a run of consecutive records with the same key, and a record with no key is a group by
+// itself. The newest group is held apart from the rest of the open part, so that it can move to the
+// next part if it outgrows this one.
 import ./batch { Batch }
 import ./frame { Frame }
 
 // A finished file. `records` exists only for the claims, and says what the file holds.
 pub data Part { bytes: List<u8>, records: ProofOnly<List<List<u8>>> }
 
-pub type Packer { pub readonly frame: Frame, pub readonly limit: Size, waiting: Batch }
-  claim @waiting.separator == @frame.separator
+pub type Packer {
+  pub readonly frame: Frame,
+  pub readonly limit: Size,
+  pub readonly key: List<u8>? = none,  // The newest group's key.
+
+  // All of the newest group, including any records that have left in a part.
+  pub readonly group: ProofOnly<List<List<u8>>> = proof_only([]),
+  earlier: Batch,  // The open part's records from before the newest group.
+  newest: Batch,   // The newest group's records that are still here.
+}
+  claim @earlier.separator == @frame.separator and @newest.separator == @frame.separator
   claim @held() == [] or @fits(@held())
 
+  // A group loses records to a part only once it's too large for any part.
+  claim @newest.records == @group or (not @fits(@group) and @group != [] and @earlier.records == [])
+  claim @newest.records.size <= @group.size
+
 // The records that were added and aren't in a part yet.
-pub spec fn Packer.held(self) -> [List<u8>] { @waiting.records }
+pub spec fn Packer.held(self) -> [List<u8>] { @earlier.records + @newest.records }
 
 pub spec fn Packer.fits(self, records: [List<u8>]) -> Bool { @frame.file(records).size <= @limit }
 
@@ -20,29 +37,57 @@ pub spec fn Packer.is_valid(self, part: Part) -> Bool {
 }
 
 pub fn Packer.new(take frame: Frame, limit: Size) -> Packer {
-  claim result.frame == old frame and result.limit == limit and result.held() == []
+  claim result.frame == old frame and result.limit == limit
+  claim result.held() == [] and result.group == []
 
-  Packer { waiting: Batch.new(frame.separator), frame, limit }
+  Packer { earlier: Batch.new(frame.separator), newest: Batch.new(frame.separator), frame, limit }
 }
 
 // Returns the size of the largest record that `add` takes.
 pub fn Packer.room(self) -> Int { @frame.room(@limit) }
 
-// Adds the next record, and returns the part that this finishes, if any.
-pub fn Packer.add(edit self, record: [u8]) -> Part? {
+// Adds the next record, and returns the parts that this finishes. There are two when a group turns
+// out to be too large for any part: the one before the group, and the group's first.
+pub fn Packer.add(edit self, record: [u8], key: [u8]?) -> List<Part> {
   proved require @fits([record])
-  claim @frame == old @frame and @limit == old @limit
-  claim if result is some(part) { @is_valid(part) }
+  claim @frame == old @frame and @limit == old @limit and @key == key
+  claim @group == if key is not none and key == old @key { old @group + [record] } else { [record] }
+  claim every part in result { @is_valid(part) }
 
   // No record is lost, repeated or moved.
-  claim (if result is some(part) { part.records } else { [] }) + @held() == old @held() + [record]
+  claim result.flat_map(part => part.records) + @held() == old @held() + [record]
 
   // A part is finished as soon as a record doesn't fit in it, and no sooner.
-  claim (result is none) == @fits(old @held() + [record])
+  claim result.is_empty() == @fits(old @held() + [record])
 
-  part = if @waiting.size_with(record) > @room() { @finish() } else { none }
-  @waiting.push(record)
-  part
+  // No cut falls among the earlier groups, since the first part takes all that is left of them.
+  claim if result.size > 0 { result[0].records.size + @group.size >= old @held().size + 1 }
+
+  // No cut falls in this record's group, unless that wouldn't fit in an empty part.
+  claim if @fits(@group) { @held()[@held().size - @group.size..] == @group }
+
+  @note_key(key)
+  var parts = List<Part>()
+  if not @has_room_for(record) and not @earlier.is_empty() {
+    parts.push(take_part(@frame, edit @earlier))
+  }
+
+  if not @has_room_for(record) { parts.push(take_part(@frame, edit @newest)) }
+  @newest.push(record)
+  @group = proof_only(@group + [record])
+  parts
+}
+
+// Ends the newest group, unless `key` continues it. `add` does this itself, so call it only for a
+// record that is set aside.
+pub fn Packer.note_key(edit self, key: [u8]?) {
+  claim @frame == old @frame and @limit == old @limit and @key == key and @held() == old @held()
+  claim @group == if key is not none and key == old @key { old @group } else { [] }
+
+  if key is not none and key == @key { return }
+  @earlier.take_all(edit @newest)
+  @group = proof_only([])
+  @key = key
 }
 
 // Returns the last part, or none if no record is held.
@@ -51,11 +96,25 @@ pub fn Packer.finish(edit self) -> Part? {
   claim if result is some(part) { @is_valid(part) and part.records == old @held() }
   claim (result is none) == (old @held() == [])
 
-  if @waiting.is_empty() { return none }
-  take_part(@frame, edit @waiting)
+  @note_key(none)
+  if @earlier.is_empty() { return none }
+  take_part(@frame, edit @earlier)
 }
 
-fn take_part(frame: Frame, edit batch: Batch) -> Part {
-  full = replace(edit batch, Batch.new(frame.separator))
-  Part { bytes: concat([frame.opening, full.bytes, frame.closing]), records: full.records }
+fn Packer.has_room_for(self, record: [u8]) -> Bool {
+  claim result == @fits(@held() + [record])
+
+  proof batch.join_of_both(@earlier.records, @newest.records, @frame.separator)
+  size_before(@earlier) + size_before(@newest) + record.size <= @room()
+}
+
+// Returns how many bytes the batch takes up in front of another record.
+fn size_before(waiting: Batch) -> Int {
+  if waiting.is_empty() { 0 } else { waiting.bytes.size + waiting.separator.size }
+}
+
+fn take_part(frame: Frame, edit full: Batch) -> Part {
+  part = Part { bytes: concat([frame.opening, full.bytes, frame.closing]), records: full.records }
+  full.clear()
+  part
 }

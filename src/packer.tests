@@ -1,13 +1,27 @@
 import ./frame { Frame }
 
+// A record's key is its first byte, if that's a letter.
+fn key_of(record: Str) -> [u8]? {
+  if record[0].is_letter() { record.bytes[..1] } else { none }
+}
+
 fn pack(frame: Frame, limit: Size, records: [Text]) -> List<Text> {
   var packer = Packer.new(frame, limit), parts = List<Part>()
   for record in records {
-    if packer.add(record) is some(part) { parts.push(part) }
+    if record.size > packer.room() {
+      packer.note_key(key_of(record))
+    } else {
+      parts.append(packer.add(record, key_of(record)))
+    }
   }
 
   if packer.finish() is some(part) { parts.push(part) }
   parts.map(part => part.bytes.utf8_lossy())
+}
+
+// Each part has room for three records of one byte.
+fn pack_by_threes(records: Str) -> List<Text> {
+  pack(Frame.for_json(), 7, records.words().map(word => "{word}"))
 }
 
 test "the brackets and commas of JSON count toward the limit" {
@@ -22,3 +36,25 @@ test "the header is repeated, and counts toward the limit" {
 }
 
 test "no records make no parts" { expect pack(Frame.for_json(), 9, []) == [] }
+
+test "a group that outgrows the open part moves whole to the next" {
+  expect pack_by_threes("a a b b c") == ["[a,a]", "[b,b,c]"]
+  expect pack_by_threes("a b b b") == ["[a]", "[b,b,b]"]
+}
+
+test "a group that is too large for any part starts its own, and shares its last" {
+  expect pack_by_threes("a b b b b c c") == ["[a]", "[b,b,b]", "[b,c,c]"]
+}
+
+test "one record can finish two parts" {
+  expect pack_by_threes("a b b1234") == ["[a]", "[b]", "[b1234]"]
+}
+
+test "only consecutive records form a group" {
+  expect pack_by_threes("a b a b") == ["[a,b,a]", "[b]"]
+}
+
+test "a record that is set aside ends a group only if its key is different" {
+  expect pack_by_threes("x y a a_too_large a") == ["[x,y]", "[a,a]"]
+  expect pack_by_threes("a a b_too_large a a") == ["[a,a]", "[a,a]"]
+}
