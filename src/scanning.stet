@@ -1,0 +1,50 @@
+// What the scanners of both formats have in common. A scanner is given the export in pieces of any
+// size, and says where each record begins and ends. It keeps only a record's key, so a record can
+// be far larger than memory.
+
+pub trait Scanner {
+  // Reads `input` as far as the end of the next record, or else all of it.
+  scan(edit self, input: [u8]) -> Scanned fails Damage
+
+  // Ends the input, and returns true if that completes a record.
+  end(edit self) -> Bool fails Damage
+
+  // Returns the key of the record that was just completed, if it has one.
+  key(self) -> [u8]?
+}
+
+// The scanner read `input[..to]`, of which `input[from..to]` belongs to a record.
+pub data Scanned { from: Size, to: Size, outcome: Outcome } where from <= to
+
+pub type Outcome =
+  | unfinished  // The record, if one has begun, goes on in the next piece.
+  | record      // The record is complete.
+  | blank       // What looked like a record is a blank line.
+
+// `at` is an offset in the piece that was being scanned.
+pub data Damage { problem: Problem, at: Size = 0 }
+
+pub table Problem       | message: Str {
+  unclosed_quote        | "the input ends inside a quoted cell"
+  text_after_quote      | "a closing quote isn't followed by a separator or a line ending"
+  bare_return_in_header | "the header has a carriage return with no line feed after it"
+}
+
+// Collects bytes that arrive in pieces, and gives up on them once there are more than `max_size`.
+pub type Capture { max_size: Size, bytes: List<u8> = [], is_too_long: Bool = false }
+
+pub fn Capture.new(max_size: Size) -> Capture { Capture { max_size } }
+
+pub fn Capture.add(edit self, piece: [u8]) {
+  if @bytes.size + piece.size > @max_size { @is_too_long = true }
+  if not @is_too_long { @bytes.extend(piece) }
+}
+
+pub fn Capture.get(self) -> [u8]? {
+  if @is_too_long { none } else { @bytes[..] }
+}
+
+pub fn Capture.clear(edit self) {
+  @bytes.clear()
+  @is_too_long = false
+}
