@@ -1,0 +1,54 @@
+// The command line.
+import cli
+import csv
+import settings
+
+// Cuts an export into numbered files under a size limit, and prints each one's path when it's
+// finished. Records that are too large for any part go in the folder's set-aside/.
+pub data Options {
+  file: cli.FileOrDash?,  // the export, which is standard input by default
+  limit: Limit,           // the largest part, as in 5000, 10MB (10,000,000) or 10MiB
+  out: cli.File,          // the folder for the parts
+  key: Text?,             // keep consecutive records together if this field is the same
+  separator: Separator?,  // what is between CSV cells: one character, or "tab" (default: a comma)
+}
+
+pub Options is cli.Cli {
+  file as "FILE",
+  limit as "-l --limit SIZE",
+  out as "-o --out FOLDER",
+  key as "-k --key NAME",
+  separator as "-s --separator CHAR"
+}
+
+pub data Limit { bytes: Size }
+
+pub Limit is Shown {
+  fn text(self) -> Text { "{@bytes}" }
+}
+
+pub Limit is FromText {
+  misfit = "must be a size of at least one byte, such as 5000, 10MB or 10MiB"
+
+  // A form that says 10 MB may mean either base, and the decimal one is under both.
+  fn read(text: Str) -> Limit? {
+    bytes = try Size.of(try settings.SizeBase.decimal.parse_size(text))
+    if bytes == 0 { none } else { Limit { bytes } }
+  }
+}
+
+pub data Separator { byte: csv.Separator }
+
+pub Separator is Shown {
+  fn text(self) -> Text { "{Char(@byte)}" }
+}
+
+pub Separator is FromText {
+  misfit = "must be \"tab\", or one ASCII character that isn't a quote or a line break"
+
+  fn read(text: Str) -> Separator? {
+    if text == "tab" { return Separator { byte: '\t' } }
+    [byte] = text.bytes else return none
+    Separator { byte: try csv.Separator.of(byte) }
+  }
+}

@@ -1,0 +1,45 @@
+// The output folder. Parts go on standard output by name, and everything else on standard error, so
+// that a script can upload each line that it reads.
+import io
+import system
+
+const part_prefix = "part-"
+const set_aside_folder = "set-aside"
+const number_width = 6
+
+pub type Output {
+  folder: Path,
+  extension: Text,
+  pub readonly part_count: Size = 0,
+  pub readonly set_aside_count: Size = 0,
+}
+
+pub fn Output.open(folder: Path, extension: Str) -> Output {
+  io.make_folders(folder)
+  Output { folder, extension }
+}
+
+pub fn Output.save_part(edit self, bytes: [u8]) {
+  path: Path = "{@folder}/{part_prefix}{(@part_count + 1).zero_pad(number_width)}.{@extension}"
+  io.save_new(path, bytes)
+  @part_count += 1
+  announce(path)
+}
+
+fn announce(part: Path) {
+  io.write_stdout(concat([system.raw_name_bytes(part.display()), "\n"]))
+}
+
+// Saves what `fill` adds in a file of its own. The file appears only if `fill` succeeds.
+pub fn Output.set_aside<E>(
+  edit self,
+  record_number: Int,
+  fill: fn(fn([u8]) fails io.Error) fails E | io.Error,
+) {
+  folder: Path = "{@folder}/{set_aside_folder}"
+  path: Path = "{folder}/record-{record_number.zero_pad(number_width)}.{@extension}"
+  if @set_aside_count == 0 { io.make_folders(folder) }
+  io.save_with(path, fill)
+  @set_aside_count += 1
+  Log.line("safesplit: record {record_number} is too large for any part, so it's in {path}")
+}

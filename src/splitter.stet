@@ -1,0 +1,57 @@
+// Sends each record of an export to a part, or sets it aside.
+import ./export { Export, InputError }
+import ./frame { Frame }
+import ./output { Output }
+import ./packer { Packer }
+import ./scanning { Scanner }
+
+pub type Splitter {
+  pub readonly output: Output,
+  pub readonly record_count: Size = 0,  // How many are in a part, held for one or set aside.
+  packer: Packer,
+}
+
+pub fn Splitter.new(take output: Output, take frame: Frame, limit: Size) -> Splitter {
+  Splitter { output, packer: Packer.new(frame, limit) }
+}
+
+pub fn Splitter.split<S: Scanner>(edit self, edit export: Export<S>) {
+  // A pipe can't be read again, so the records that arrived whole are saved whatever follows them.
+  @add_records(edit export) catch InputError(e) {
+    @save_last_part()
+    fail e
+  }
+
+  @save_last_part()
+}
+
+fn Splitter.add_records<S: Scanner>(edit self, edit export: Export<S>) {
+  loop {
+    match export.next(@packer.room()) {
+      :fits => {
+        for part in @packer.add(export.record, export.scanner.key()) {
+          @output.save_part(part.bytes)
+        }
+      }
+      :too_large => @set_aside(edit export)
+      :end => return
+    }
+
+    @record_count += 1
+  }
+}
+
+// The record gets the same frame as a part, so that its file is valid alone too.
+fn Splitter.set_aside<S: Scanner>(edit self, edit export: Export<S>) {
+  @output.set_aside(@record_count + 1, add => {
+    add(@packer.frame.opening)
+    export.pass_on(add)
+    add(@packer.frame.closing)
+  })
+
+  @packer.note_key(export.scanner.key())
+}
+
+fn Splitter.save_last_part(edit self) {
+  if @packer.finish() is some(part) { @output.save_part(part.bytes) }
+}
