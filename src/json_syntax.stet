@@ -73,6 +73,7 @@ table after_lead_byte(byte: u8) -> Place? {
 }
 
 const whitespace = ascii_set(" \t\r\n")
+const after_number = ascii_set(" \t\r\n,]}")
 const unescaped = ascii_set_where(c => c >= ' ' and c != '"' and c != '\\')
 const short_escapes = ascii_set("\"\\/bfnrt")
 
@@ -189,7 +190,10 @@ fn Syntax.read_number(edit self, from: NumberPart, input: [u8]) -> Token {
     size += 1
   }
 
-  if size < input.size and part.can_end { return @end_value(:scalar_end, size) }
+  if part.can_end and size < input.size and after_number.has(input[size]) {
+    return @end_value(:scalar_end, size)
+  }
+
   if size == 0 { fail NotJson {} }
   @place = :number(part)
   Token { kind: :scalar, size }

@@ -17,9 +17,10 @@ pub trait Scanner {
 pub data Scanned { from: Size, to: Size, outcome: Outcome } where from <= to
 
 pub type Outcome =
-  | unfinished  // The record, if one has begun, goes on in the next piece.
-  | record      // The record is complete.
-  | blank       // What looked like a record is a blank line.
+  | unfinished       // The record, if one has begun, goes on in the next piece.
+  | record           // The record is complete.
+  | blank            // What looked like a record is a blank line.
+  | no_more_records  // The export has closed, though the input may not have.
 
 // `at` is an offset in the piece that was being scanned.
 pub data Damage { problem: Problem, at: Size = 0 }
@@ -30,6 +31,10 @@ pub table Problem       | message: Str {
   unclosed_quote        | "the input ends inside a quoted cell"
   text_after_quote      | "a closing quote isn't followed by a separator or a line ending"
   bare_return_in_header | "the header has a carriage return with no line feed after it"
+  not_array             | "the input isn't a JSON array"
+  not_json              | "this isn't valid JSON"
+  unclosed_array        | "the input ends before a whole JSON array"
+  text_after_array      | "more text follows the JSON array"
 }
 
 // Collects bytes that arrive in pieces, and gives up on them once there are more than `max_size`.
