@@ -25,7 +25,8 @@ pub type Export<S: Scanner> {
   pub readonly record: List<u8> = [],
   input: io.Reader,
   is_mid_record: Bool = false,
-  is_over: Bool = false,
+  has_more_records: Bool = true,
+  has_more_input: Bool = true,
 }
 
 pub type Next = fits | too_large | end
@@ -50,7 +51,7 @@ pub fn Export.next(edit self, max_size: Int) -> Next {
   claim if succeeds and result is :too_large { @record.size > max_size }
 
   @record.clear()
-  while not @is_over {
+  while @has_more_records {
     is_complete = @read_piece()
     if not is_complete and not @is_mid_record { continue }
     if @record.size > max_size { return :too_large }
@@ -70,12 +71,18 @@ pub fn Export.pass_on(edit self, add: fn([u8]) fails io.Error) {
   }
 }
 
+// Checks whatever follows the last record, once `next` has returned `:end`.
+pub fn Export.read_to_end(edit self) {
+  while @has_more_input { _ = @read_piece() }
+}
+
 // Adds what has arrived of the record to `record`, and returns true if that completes it.
 fn Export.read_piece(edit self) -> Bool {
   size = @input.fill(1) catch e { fail InputError.unreadable(e) }
   offset = @input.position()
   if size == 0 {
-    @is_over = true
+    @has_more_records = false
+    @has_more_input = false
     @is_mid_record = false
     return @scanner.end() catch e { fail InputError.damaged(e.problem, offset) }
   }
@@ -87,6 +94,7 @@ fn Export.read_piece(edit self) -> Bool {
   @record.extend(@input.buffered()[scanned.from..scanned.to])
   @input.skip(scanned.to)
   if scanned.outcome is :blank { @record.clear() }
+  if scanned.outcome is :no_more_records { @has_more_records = false }
   @is_mid_record = scanned.outcome is :unfinished and not @record.is_empty()
   scanned.outcome is :record
 }

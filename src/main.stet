@@ -5,6 +5,7 @@ import system
 import ./csv_scanner { CsvScanner }
 import ./export { Export, InputError }
 import ./frame { Frame }
+import ./json_scanner { JsonScanner }
 import ./options { Options }
 import ./output { Output }
 import ./scanning { Scanner }
@@ -26,6 +27,13 @@ fn report(exit: Exit, message: LogLine) -> Exit {
   exit
 }
 
+fn split_export(options: Options) -> Exit {
+  match options.format {
+    :csv => split_csv(options)
+    :json => split_json(options)
+  }
+}
+
 fn split_csv(options: Options) -> Exit {
   limit = options.limit.bytes
   scanner = CsvScanner.new(options.separator?.byte else ',', max_key_size: limit)
@@ -35,7 +43,19 @@ fn split_csv(options: Options) -> Exit {
     rows.scanner.set_key_column(find_column(rows.scanner.column_names, name))
   }
 
-  split(edit rows, frame, options, "csv")
+  split(edit rows, frame, options)
+}
+
+fn split_json(options: Options) -> Exit {
+  limit = options.limit.bytes
+  frame = Frame.for_json()
+  if frame.room(limit) < 1 {
+    fail Refusal { message: "the brackets leave no room for an element under --limit" }
+  }
+
+  var elements =
+    export.open(options.file?.path(), JsonScanner.new(options.key, max_key_size: limit))
+  split(edit elements, frame, options)
 }
 
 // The byte-order mark is repeated with the header, since spreadsheets go by it.
@@ -59,14 +79,9 @@ fn find_column(names: [List<u8>], name: Str) -> Size {
   column
 }
 
-fn split<S: Scanner>(
-  edit records: Export<S>,
-  take frame: Frame,
-  options: Options,
-  extension: Str,
-) -> Exit {
-  var splitter =
-    Splitter.new(Output.open(options.out.path(), extension), frame, options.limit.bytes)
+fn split<S: Scanner>(edit records: Export<S>, take frame: Frame, options: Options) -> Exit {
+  output = Output.open(options.out.path(), extension: options.format.name)
+  var splitter = Splitter.new(output, frame, options.limit.bytes)
   splitter.split(edit records) catch InputError(e) {
     _ = report(:bad_input, "{e}")
     return report(:bad_input, "stopped early, after {summary(splitter)}")
@@ -83,7 +98,7 @@ fn summary(splitter: Splitter) -> LogLine {
 }
 
 fn run(options: Options) -> Exit {
-  split_csv(options) catch e {
+  split_export(options) catch e {
     match e {
       Refusal(refusal) => report(:refused, refusal.message)
       InputError(cause) => report(:bad_input, "{cause}")

@@ -8,7 +8,11 @@ fn with_tool(scene: fn()) {
 }
 
 fn split_rows(options: Str, input: [u8]) -> CommandResult {
-  run_command("--out o {options}", input)
+  run_command("--format csv --out o {options}", input)
+}
+
+fn split_elements(options: Str, input: [u8]) -> CommandResult {
+  run_command("--format json --out o {options}", input)
 }
 
 // Returns the contents of the parts that were announced.
@@ -62,7 +66,7 @@ test "a row that is one byte too large is set aside, and its group stays togethe
 
 test "a part is announced while the input is open, even in the middle of a group" with scenarios {
   with_tool(() => {
-    process = start_command("-o o -l 23 -k order")
+    process = start_command("-f csv -o o -l 23 -k order")
     process.type_text("order,item\n1,pen\n2,ink\n")
     expect not becomes_true(2s, () => process.stdout() != "")
     process.type_text("2,nib\n")
@@ -104,5 +108,45 @@ test "options and inputs that can't be used" with scenarios {
       result = split_rows(options, orders)
       expect result.exit_code == 2 and result.stdout == ""
     }
+  })
+}
+
+test "each JSON part is an array, and so is an element that is set aside" with scenarios {
+  with_tool(() => {
+    input = `[ {"k":1}, {"k":2}, {"v":"far too large", "k":2}, {"k":2.0}, 7 ]`
+    result = split_elements("-l 19 -k k", input)
+    expect result.exit_code == 1
+    expect result.stdout == "o/part-000001.json\no/part-000002.json\no/part-000003.json\n"
+    expect parts(result.stdout) == [`[{"k":1}]`, `[{"k":2},{"k":2.0}]`, "[7]"]
+    expect read_file("o/set-aside/record-000003.json") == `[{"v":"far too large", "k":2}]`
+  })
+}
+
+test "a JSON part is announced without waiting for a comma or the input's end" with scenarios {
+  with_tool(() => {
+    process = start_command("-f json -o o -l 5")
+    process.type_text(`["a","b"`)
+    expect becomes_true(1s, () => parts(process.stdout()) == [`["a"]`])
+    process.type_text("]")
+    expect becomes_true(1s, () => parts(process.stdout()) == [`["a"]`, `["b"]`])
+    process.type_text("[]")
+    expect process.wait_for_exit(1s) == 3
+    expect process.stderr().contains("at byte 9: more text follows the JSON array")
+  })
+}
+
+test "a JSON array that is cut short keeps its whole elements, and fails" with scenarios {
+  with_tool(() => {
+    result = split_elements("-l 99", "[10,20,3")
+    expect result.exit_code == 3 and parts(result.stdout) == ["[10,20]"]
+  })
+}
+
+test "an empty JSON array, and options that JSON can't use" with scenarios {
+  with_tool(() => {
+    expect split_elements("-l 3", "\u{feff}[]\n") == failure(0, "0 records in 0 parts, 0 set aside")
+    expect split_elements("-l 2", "[1]")
+      == failure(2, "the brackets leave no room for an element under --limit")
+    expect split_elements("-l 9 -s tab", "[1]").stderr.contains("only for --format csv")
   })
 }

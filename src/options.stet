@@ -7,14 +7,19 @@ import settings
 // finished. Records that are too large for any part go in the folder's set-aside/.
 pub data Options {
   file: cli.FileOrDash?,  // the export, which is standard input by default
+  format: Format,         // CSV rows under a header, or the elements of one JSON array
   limit: Limit,           // the largest part, as in 5000, 10MB (10,000,000) or 10MiB
   out: cli.File,          // the folder for the parts
   key: Text?,             // keep consecutive records together if this field is the same
   separator: Separator?,  // what is between CSV cells: one character, or "tab" (default: a comma)
-}
+} where format is :csv or separator is none, "--separator is only for --format csv"
+
+// A format's name is also its files' extension.
+pub type Format = csv | json
 
 pub Options is cli.Cli {
   file as "FILE",
+  format as "-f --format",
   limit as "-l --limit SIZE",
   out as "-o --out FOLDER",
   key as "-k --key NAME",

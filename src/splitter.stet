@@ -22,7 +22,9 @@ pub fn Splitter.split<S: Scanner>(edit self, edit export: Export<S>) {
     fail e
   }
 
+  // A JSON array's last part is finished at its bracket, even if the pipe stays open.
   @save_last_part()
+  export.read_to_end()
 }
 
 fn Splitter.add_records<S: Scanner>(edit self, edit export: Export<S>) {

@@ -3,8 +3,12 @@
 set -eu
 
 printf 'order,item\n1,pen\n2,ink\n2,nib\n3,pad\n' |
-  "$PROGRAM" --limit 23 --key order --out parts > announced
+  "$PROGRAM" --format csv --limit 23 --key order --out parts > announced
 printf 'parts/part-00000%s.csv\n' 1 2 3 | diff - announced
 printf 'order,item\n2,ink\n2,nib\n' | diff - parts/part-000002.csv
+
+printf '[1, 2, 3]' > export.json
+"$PROGRAM" --format json --limit 5 --out arrays export.json > announced
+test "$(cat $(cat announced))" = '[1,2][3]'
 
 "$PROGRAM" --help | grep -q -- --limit
