@@ -1,5 +1,8 @@
 // These tests run the real main on a simulated machine.
-import server/scenarios { CommandResult, becomes_true, read_file, run_command, start_command }
+import server/scenarios {
+  CommandResult, becomes_true, check_concurrent, main_host, read_file, run_command, start_command,
+  wait,
+}
 
 const orders = "order,item\n1,pen\n2,ink\n2,nib\n3,pad\n"
 
@@ -148,5 +151,77 @@ test "an empty JSON array, and options that JSON can't use" with scenarios {
     expect split_elements("-l 2", "[1]")
       == failure(2, "the brackets leave no room for an element under --limit")
     expect split_elements("-l 9 -s tab", "[1]").stderr.contains("only for --format csv")
+  })
+}
+
+test "a folder with an earlier run's output is refused, and left as it was" with scenarios {
+  with_tool(() => {
+    first = split_rows("-l {each(12, 23)}", orders)
+    before = parts(first.stdout)
+    expect split_elements("-l 9", "[1]")
+      == failure(2, "the --out folder has an earlier run's parts or set-aside records")
+    expect parts(first.stdout) == before and read_file("o/part-000001.json") is none
+  })
+}
+
+test "the parts can go beside other files, such as the export" with scenarios {
+  with_tool(() => {
+    expect parts(run_command("-f csv -l 99 -o . orders.csv").stdout) == [orders]
+    expect read_file("orders.csv") == orders
+  })
+}
+
+test "a folder is refused while another run has it, even before its first part" with scenarios {
+  with_tool(() => {
+    first = start_command("-f json -o o -l 9")
+    first.type_text("[1,")
+    wait(1s)
+    expect split_elements("-l 9", "[2]") == failure(2, "another run is writing to the --out folder")
+  })
+}
+
+test "two runs at once act as if one ran after the other" with scenarios {
+  with_tool(() => {
+    check_concurrent(
+      "-f csv -l 23 -o o orders.csv",
+      "-f csv -l {each(12, 17)} -o o orders.csv",
+      busy: ["another run"],
+    )
+  })
+}
+
+test "a reader that goes away stops the run" with scenarios {
+  with_tool(() => {
+    process = start_command("-f csv -l 23 -o o orders.csv")
+    process.close_output()
+    expect process.wait_for_exit(1m) == 4 and read_file("o/part-000002.csv") is none
+  })
+}
+
+test "a full disk fails the run, and no part is announced" with scenarios {
+  with_tool(() => {
+    main_host().edit_disk(disk => { disk.free_bytes = 0 })
+    result = split_rows("-l {each(12, 23)}", orders)
+    expect result.exit_code == 4 and result.stdout == ""
+    expect result.stderr.ends_with("so the output is incomplete\n")
+  })
+}
+
+test "whatever fails, a part is whole or absent, and is there if it was announced" with scenarios {
+  input = "k\n1\n2\n2\ntoo large\n3\n"
+  expected = [
+    ("o/part-000001.csv", "k\n1\n"),
+    ("o/part-000002.csv", "k\n2\n2\n"),
+    ("o/part-000003.csv", "k\n3\n"),
+    ("o/set-aside/record-000004.csv", "k\ntoo large\n"),
+  ]
+
+  with_tool(() => {
+    result = simulate(() => split_rows("-l 6 -k k", input))
+    expect result.exit_code != 0
+    for (path, contents) in expected {
+      is_promised = result.exit_code == 1 or result.stdout.contains(path)
+      expect read_file(path) == contents or (read_file(path) is none and not is_promised)
+    }
   })
 }

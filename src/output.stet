@@ -10,13 +10,28 @@ const number_width = 6
 pub type Output {
   folder: Path,
   extension: Text,
+  _lock: io.Lock,
   pub readonly part_count: Size = 0,
   pub readonly set_aside_count: Size = 0,
 }
 
+// The parts of two runs in one folder would pass for a single export.
+pub table FolderTaken | message: LogLine {
+  in_use              | "another run is writing to the --out folder"
+  has_old_output      | "the --out folder has an earlier run's parts or set-aside records"
+}
+
 pub fn Output.open(folder: Path, extension: Str) -> Output {
   io.make_folders(folder)
-  Output { folder, extension }
+  lock = io.lock("{folder}/", wait: 0s) catch io.Error { reason: :busy, .. } {
+    fail FolderTaken.in_use
+  }
+
+  if io.list_names(folder).any(name => name.starts_with(part_prefix) or name == set_aside_folder) {
+    fail FolderTaken.has_old_output
+  }
+
+  Output { folder, extension, _lock: lock }
 }
 
 pub fn Output.save_part(edit self, bytes: [u8]) {
