@@ -81,7 +81,8 @@ fn find_column(names: [List<u8>], name: Str) -> Size {
 
 fn split<S: Scanner>(edit records: Export<S>, take frame: Frame, options: Options) -> Exit {
   output = Output.open(options.out.path(), extension: options.format.name)
-  var splitter = Splitter.new(output, frame, options.limit.bytes)
+  var splitter =
+    Splitter.new(output, frame, options.limit.bytes, expects_keys: options.key is not none)
   splitter.split(edit records) catch InputError(e) {
     _ = report(:bad_input, "{e}")
     return report(:bad_input, "stopped early, after {summary(splitter)}")

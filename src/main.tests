@@ -79,6 +79,15 @@ test "a part is announced while the input is open, even in the middle of a group
   })
 }
 
+test "the first record with no key gets a warning" with scenarios {
+  with_tool(() => {
+    expect split_elements("-l 99 -k id", `[{"id":1},{"ID":1},{"ID":1}]`).stderr.lines() == [
+      "safesplit: record 2 is the first with no --key field, and such records stand alone",
+      "safesplit: 3 records in 1 part, 0 set aside",
+    ]
+  })
+}
+
 test "a header with no rows makes no parts" with scenarios {
   with_tool(() => {
     expect split_rows("-l 9", each("a,b\n", "a,b"))

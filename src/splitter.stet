@@ -9,10 +9,16 @@ pub type Splitter {
   pub readonly output: Output,
   pub readonly record_count: Size = 0,  // How many are in a part, held for one or set aside.
   packer: Packer,
+  expects_keys: Bool,  // --key was given, and every record so far has had it.
 }
 
-pub fn Splitter.new(take output: Output, take frame: Frame, limit: Size) -> Splitter {
-  Splitter { output, packer: Packer.new(frame, limit) }
+pub fn Splitter.new(
+  take output: Output,
+  take frame: Frame,
+  limit: Size,
+  expects_keys: Bool,
+) -> Splitter {
+  Splitter { output, packer: Packer.new(frame, limit), expects_keys }
 }
 
 pub fn Splitter.split<S: Scanner>(edit self, edit export: Export<S>) {
@@ -31,9 +37,9 @@ fn Splitter.add_records<S: Scanner>(edit self, edit export: Export<S>) {
   loop {
     match export.next(@packer.room()) {
       :fits => {
-        for part in @packer.add(export.record, export.scanner.key()) {
-          @output.save_part(part.bytes)
-        }
+        key = export.scanner.key()
+        if key is none { @warn_of_missing_key() }
+        for part in @packer.add(export.record, key) { @output.save_part(part.bytes) }
       }
       :too_large => @set_aside(edit export)
       :end => return
@@ -41,6 +47,14 @@ fn Splitter.add_records<S: Scanner>(edit self, edit export: Export<S>) {
 
     @record_count += 1
   }
+}
+
+// JSON has no header to check --key against, so a misspelled one would silently divide every group.
+fn Splitter.warn_of_missing_key(edit self) {
+  if not @expects_keys { return }
+  @expects_keys = false
+  n = @record_count + 1
+  Log.line("safesplit: record {n} is the first with no --key field, and such records stand alone")
 }
 
 // The record gets the same frame as a part, so that its file is valid alone too.
