@@ -2,19 +2,25 @@
 // record is handed on as soon as its last byte arrives.
 import io
 import system
+import tasks
 import ./scanning { Problem, Scanner }
 
 pub const byte_order_mark: [u8; 3] = [0xef, 0xbb, 0xbf]
 
-pub type InputError = unreadable(io.Error) | damaged(problem: Problem, offset: Int)
+pub type InputError = unreadable(io.Error) | damaged(problem: Problem, offset: Int) | interrupted
 
 pub InputError is Shown {
   fn text(self) -> LogLine {
     match self {
       :unreadable(e) => "can't read {e}"
+      :interrupted => "interrupted by a signal"
       :damaged(problem, offset) => "at byte {offset}: {system.unquoted_line(problem.message)}"
     }
   }
+}
+
+fn read_error(e: io.Error) -> InputError {
+  if e.reason is :canceled { :interrupted } else { :unreadable(e) }
 }
 
 pub type Export<S: Scanner> {
@@ -33,8 +39,8 @@ pub type Next = fits | too_large | end
 
 // Reads standard input if there's no path.
 pub fn open<S: Scanner>(path: Path?, take scanner: S) -> Export<S> {
-  var input = io.reader_or_stdin(path) catch e { fail InputError.unreadable(e) }
-  _ = input.fill(byte_order_mark.size) catch e { fail InputError.unreadable(e) }
+  var input = io.reader_or_stdin(path) catch e { fail read_error(e) }
+  _ = input.fill(byte_order_mark.size) catch e { fail read_error(e) }
 
   // A cut after an LF byte would fall in the middle of a UTF-16 character.
   if input.buffered() is [0xff, 0xfe, ..] | [0xfe, 0xff, ..] { fail InputError.damaged(:utf16, 0) }
@@ -78,7 +84,10 @@ pub fn Export.read_to_end(edit self) {
 
 // Adds what has arrived of the record to `record`, and returns true if that completes it.
 fn Export.read_piece(edit self) -> Bool {
-  size = @input.fill(1) catch e { fail InputError.unreadable(e) }
+  size = @input.fill(1) catch e { fail read_error(e) }
+
+  // Ctrl-C stops the exporter too, so the end of the input may then be in the middle of a row.
+  if size == 0 and tasks.is_canceled() { fail InputError.interrupted }
   offset = @input.position()
   if size == 0 {
     @has_more_records = false

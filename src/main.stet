@@ -1,6 +1,7 @@
 // safesplit cuts an export into files under a size limit. README.md says how to use it.
 import cli
 import io
+import sockets
 import system
 import ./csv_scanner { CsvScanner }
 import ./export { Export, InputError }
@@ -10,6 +11,9 @@ import ./options { Options }
 import ./output { FolderTaken, Output }
 import ./scanning { Scanner }
 import ./splitter { Splitter }
+
+// How long the open part may take to be saved and announced after a signal.
+const grace_period = 30s
 
 table Exit   | code: u8 {
   success    | 0
@@ -111,5 +115,9 @@ fn run(options: Options) -> Exit {
 
 fn main() -> u8 {
   options = cli.read<Options>("safesplit") catch e { return cli.report(e) }
-  run(options).code
+
+  // An endless export ends by a signal, and the records that were held still get their part.
+  (exit, received) = sockets.until_signal([:int, :term, :hup], grace_period, () => run(options))
+  if received is some(signal) { Signals.exit_with_signal(signal) }
+  exit.code
 }

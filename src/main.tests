@@ -234,3 +234,21 @@ test "whatever fails, a part is whole or absent, and is there if it was announce
     }
   })
 }
+
+test "a signal saves the whole records that were held, and leaves out a partial one"
+    with scenarios {
+  with_tool(() => {
+    process = start_command("-f csv -o o -l 12 -k k")
+    process.type_text("k\n1\n2\n2\n{each("3", "far too large for a part")}")
+    wait(1s)
+    process.signal(:term)
+    if each(false, true) { process.close_input() }
+    expect process.wait_for_exit(1s) == 143
+    expect parts(process.stdout()) == ["k\n1\n2\n2\n"]
+    expect read_file("o/set-aside/record-000004.csv") is none
+    expect process.stderr().lines() == [
+      "safesplit: interrupted by a signal",
+      "safesplit: stopped early, after 3 records in 1 part, 0 set aside",
+    ]
+  })
+}

@@ -2,6 +2,7 @@
 // that a script can upload each line that it reads.
 import io
 import system
+import tasks
 
 const part_prefix = "part-"
 const set_aside_folder = "set-aside"
@@ -36,9 +37,13 @@ pub fn Output.open(folder: Path, extension: Str) -> Output {
 
 pub fn Output.save_part(edit self, bytes: [u8]) {
   path: Path = "{@folder}/{part_prefix}{(@part_count + 1).zero_pad(number_width)}.{@extension}"
-  io.save_new(path, bytes)
-  @part_count += 1
-  announce(path)
+
+  // A signal mustn't stop this, since the part's records can't be read again.
+  tasks.uncanceled(forever, () => {
+    io.save_new(path, bytes)
+    @part_count += 1
+    announce(path)
+  })
 }
 
 fn announce(part: Path) {

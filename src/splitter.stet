@@ -1,4 +1,5 @@
 // Sends each record of an export to a part, or sets it aside.
+import io
 import ./export { Export, InputError }
 import ./frame { Frame }
 import ./output { Output }
@@ -63,7 +64,9 @@ fn Splitter.set_aside<S: Scanner>(edit self, edit export: Export<S>) {
     add(@packer.frame.opening)
     export.pass_on(add)
     add(@packer.frame.closing)
-  })
+  }) catch io.Error { reason: :canceled, .. } {
+    fail InputError.interrupted
+  }
 
   @packer.note_key(export.scanner.key())
 }
