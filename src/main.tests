@@ -173,6 +173,13 @@ test "a folder with an earlier run's output is refused, and left as it was" with
   })
 }
 
+test "a run that saved nothing doesn't keep the next out of its folder" with scenarios {
+  with_tool(() => {
+    expect split_elements("-l 5", `["never closed`).exit_code == 3
+    expect parts(split_elements("-l 5", "[1]").stdout) == ["[1]"]
+  })
+}
+
 test "the parts can go beside other files, such as the export" with scenarios {
   with_tool(() => {
     expect parts(run_command("-f csv -l 99 -o . orders.csv").stdout) == [orders]

@@ -28,11 +28,15 @@ pub fn Output.open(folder: Path, extension: Str) -> Output {
     fail FolderTaken.in_use
   }
 
-  if io.list_names(folder).any(name => name.starts_with(part_prefix) or name == set_aside_folder) {
-    fail FolderTaken.has_old_output
-  }
-
+  if has_output(folder) { fail FolderTaken.has_old_output }
   Output { folder, extension, _lock: lock }
+}
+
+// A run that stops in the middle of a large record can leave set-aside/ empty.
+fn has_output(folder: Path) -> Bool {
+  names = io.list_names(folder)
+  if names.any(name => name.starts_with(part_prefix)) { return true }
+  names.has(set_aside_folder) and not io.list_names("{folder}/{set_aside_folder}").is_empty()
 }
 
 pub fn Output.save_part(edit self, bytes: [u8]) {
