@@ -12,6 +12,14 @@ import ./output { FolderTaken, Output }
 import ./scanning { Scanner }
 import ./splitter { Splitter }
 
+// No part that is saved is larger than --limit.
+claim before Output.save_part(_, bytes) {
+  any cli.read<Options>(_, _, _, _, _) returned options { bytes.size <= options.limit.bytes }
+}
+
+// Files are written in no other way.
+claim never uses files except [files.read, Output.open, Output.save_part, Output.set_aside]
+
 // How long the open part may take to be saved and announced after a signal.
 const grace_period = 30s
 

@@ -40,6 +40,9 @@ fn has_output(folder: Path) -> Bool {
 }
 
 pub fn Output.save_part(edit self, bytes: [u8]) {
+  claim before announce(announced) { io.save_new(announced, bytes, _) returned _ }
+  claim if succeeds { announce returned _ }
+
   path: Path = "{@folder}/{part_prefix}{(@part_count + 1).zero_pad(number_width)}.{@extension}"
 
   // A signal mustn't stop this, since the part's records can't be read again.

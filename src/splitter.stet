@@ -60,6 +60,9 @@ fn Splitter.warn_of_missing_key(edit self) {
 
 // The record gets the same frame as a part, so that its file is valid alone too.
 fn Splitter.set_aside<S: Scanner>(edit self, edit export: Export<S>) {
+  // What has been read of the record is already too large for a part by itself.
+  proved require not @packer.fits([export.record])
+
   @output.set_aside(@record_count + 1, add => {
     add(@packer.frame.opening)
     export.pass_on(add)
