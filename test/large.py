@@ -1,0 +1,93 @@
+#!/usr/bin/env python3
+"""Pipes large exports through $PROGRAM, and checks the rules with Python's own readers."""
+import csv
+import io
+import itertools
+import json
+import os
+import random
+import signal
+import subprocess
+from pathlib import Path
+
+PROGRAM = os.environ["PROGRAM"]
+LIMIT = 100_000
+csv.field_size_limit(1 << 30)
+
+
+def make_records():
+    """Returns 50 MB of records as CSV, with some groups and records over the limit."""
+    rng = random.Random(1)
+    records = []
+    for order in range(30_000):
+        for _ in range(3000 if order % 5000 == 7 else rng.randint(1, 12)):
+            length = rng.randint(1, 30_000) if rng.random() < 0.001 else rng.randint(0, 12)
+            note = 'é"\r\n,]}\\' * length
+            records.append({"id": str(len(records) + 1), "note": note, "order": str(order)})
+    return records
+
+
+def write_csv(records):
+    out = io.StringIO(newline="")
+    writer = csv.DictWriter(out, ["id", "note", "order"])
+    writer.writeheader()
+    writer.writerows(records)
+    return out.getvalue().encode()
+
+
+def read_csv(data):
+    return list(csv.DictReader(io.StringIO(data.decode(), newline=""), strict=True))
+
+
+def write_json(records):
+    return json.dumps(records, ensure_ascii=False, separators=(",", ":")).encode()
+
+
+def check_rules(name, write, read, records):
+    command = [PROGRAM, "-f", name, "-l", str(LIMIT), "-k", "order", "-o", name]
+    run = subprocess.run(command, input=write(records), capture_output=True)
+    assert run.returncode == 1, run.stderr
+    announced = run.stdout.decode().splitlines()
+    assert announced == sorted(str(path) for path in Path(name).glob("part-*"))
+
+    kept, part_of = [], {}
+    for path in announced:
+        data = Path(path).read_bytes()
+        part = read(data)
+        assert len(data) <= LIMIT and part and data == write(part), path
+        kept += part
+        part_of.update((record["id"], path) for record in part)
+
+    aside = {r["id"]: r for r in records if len(write([r])) > LIMIT}
+    assert kept == [r for r in records if r["id"] not in aside]
+    assert {path.name: path.read_bytes() for path in Path(name, "set-aside").iterdir()} == {
+        f"record-{int(number):06}.{name}": write([r]) for number, r in aside.items()
+    }
+
+    divided = 0
+    for _, group in itertools.groupby(kept, lambda record: record["order"]):
+        group = list(group)
+        if len({part_of[record["id"]] for record in group}) > 1:
+            assert len(write(group)) > LIMIT, group[0]["order"]
+            divided += 1
+    assert divided and aside, "the export should have both hard cases"
+
+
+def check_open_pipe():
+    command = [PROGRAM, "-f", "json", "-l", "5", "-o", "live"]
+    with subprocess.Popen(command, stdin=subprocess.PIPE, stdout=subprocess.PIPE) as run:
+        run.stdin.write(b"[1,2,3,4")
+        run.stdin.flush()
+        assert run.stdout.readline() == b"live/part-000001.json\n"
+        assert Path("live/part-000001.json").read_text() == "[1,2]"
+        run.send_signal(signal.SIGTERM)
+        assert run.stdout.read() == b"live/part-000002.json\n"
+        assert run.wait() == -signal.SIGTERM
+        assert Path("live/part-000002.json").read_text() == "[3]"
+
+
+signal.alarm(300)  # A part that is never announced would otherwise hang this script.
+records = make_records()
+check_rules("csv", write_csv, read_csv, records)
+check_rules("json", write_json, json.loads, records)
+check_open_pipe()
