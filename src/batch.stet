@@ -32,7 +32,6 @@ pub fn Batch.take_all(edit self, edit other: Batch) {
   claim @records == old @records + old other.records and other.records == []
   claim @separator == old @separator and other.separator == old other.separator
 
-  proof join_of_both(@records, other.records, @separator)
   if not @is_empty() and not other.is_empty() { @bytes.extend(@separator) }
   @bytes.extend(other.bytes)
   @count += other.count
@@ -46,12 +45,4 @@ pub fn Batch.clear(edit self) {
   @bytes.clear()
   @count = 0
   @records = proof_only([])
-}
-
-pub proof fn join_of_both(a: [List<u8>], b: [List<u8>], separator: [u8]) {
-  claim if a.size > 0 and b.size > 0 {
-    (a + b).join(separator) == a.join(separator) + separator + b.join(separator)
-  }
-
-  if b.size > 1 { join_of_both(a, b[..b.size - 1], separator) }
 }

@@ -104,7 +104,6 @@ pub fn Packer.finish(edit self) -> Part? {
 fn Packer.has_room_for(self, record: [u8]) -> Bool {
   claim result == @fits(@held() + [record])
 
-  proof batch.join_of_both(@earlier.records, @newest.records, @frame.separator)
   size_before(@earlier) + size_before(@newest) + record.size <= @room()
 }
 
