@@ -19,3 +19,33 @@ The spec is silent on these. Each says what the program does until the owner dec
 5. Each part is valid alone: CSV under the export's header, or one JSON array.
 6. I hear of a part as soon as it's finished, and never before all of it is on the disk.
 7. A run never overwrites my files, and never looks like a success if it left records out.
+
+## Other rules
+Parts
+- A group that is too large for any part starts a new part, and later groups may share its last one.
+- A record that is set aside ends the group before it only if its key is different.
+- A record with no key, such as a short row, is a group by itself. The first gets a warning.
+- Each record that is set aside has a file of its own, with the header or the brackets. It's named
+  by the record's position in the export, which counts from 1 and leaves out the header.
+- A limit that leaves no room after the header or the brackets is refused.
+- An export with no records makes no parts. An input with no header or no array is damaged.
+- After damage or a signal, a partly read record is left out, and the last group may be incomplete.
+- Numbers in file names have six digits, and more after 999,999.
+
+CSV
+- Rows end in LF or CR LF, and keep their endings. The last row may have none.
+- A quote is special only at the start of a cell. Text after a closing quote is damage.
+- A lone CR outside quotes is data in a row, and damage in the header.
+- Blank lines aren't records, and are dropped, unless they follow a header with just one column.
+- Rows may have more or fewer cells than the header.
+- Keys are compared byte for byte, once their quoting is undone. An empty cell is a key too.
+- `--key` has to name exactly one column.
+- Any encoding that extends ASCII passes through. A UTF-8 byte-order mark is repeated in each part,
+  and a UTF-16 one is refused.
+
+JSON
+- The input has to be one array of strict JSON in UTF-8. A byte-order mark is dropped.
+- An element keeps its own spelling and whitespace. A part adds only brackets and commas.
+- The key is a member of the element itself, and not a path. If it's repeated, the last one counts.
+- Keys are compared by value, so `1` and `1.0` match, and `1` and `"1"` don't. `null` is a key like
+  any other. One that is written in more bytes than the limit, or in 1 GiB or more, matches nothing.
