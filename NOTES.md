@@ -30,6 +30,9 @@ Parts
 - A limit that leaves no room after the header or the brackets is refused.
 - An export with no records makes no parts. An input with no header or no array is damaged.
 - After damage or a signal, a partly read record is left out, and the last group may be incomplete.
+- A file that takes the name of a part or a set-aside record during the run is kept, and the run
+  stops with exit code 4.
+- A run that is killed may leave a hidden, unfinished file in the folder. Later runs ignore it.
 - Numbers in file names have six digits, and more after 999,999.
 
 CSV

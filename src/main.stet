@@ -4,6 +4,7 @@ import io
 import sockets
 import system
 import ./csv_scanner { CsvScanner }
+import ./draft { Draft }
 import ./export { Export, InputError }
 import ./frame { Frame }
 import ./json_scanner { JsonScanner }
@@ -17,8 +18,21 @@ claim before Output.save_part(_, bytes) {
   any cli.read<Options>(_, _, _, _, _) returned options { bytes.size <= options.limit.bytes }
 }
 
-// Files are written in no other way.
-claim never uses files except [files.read, Output.open, Output.save_part, Output.set_aside]
+// No file is overwritten. Each of these calls creates only a name that is free, except for the two
+// that add to a draft and remove it.
+claim never uses files except [
+  files.read,
+  io.make_folders,
+  io.lock,
+  io.save_new,
+  io.create_new,
+  io.rename_new,
+  Draft.add,
+  draft.discard,
+]
+
+// Parts are saved in no other way.
+claim never uses io.save_new except [Output.save_part]
 
 // How long the open part may take to be saved and announced after a signal.
 const grace_period = 30s

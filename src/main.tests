@@ -1,7 +1,7 @@
 // These tests run the real main on a simulated machine.
 import server/scenarios {
   CommandResult, becomes_true, check_concurrent, main_host, read_file, run_command, start_command,
-  wait,
+  wait, write_file,
 }
 
 const orders = "order,item\n1,pen\n2,ink\n2,nib\n3,pad\n"
@@ -21,6 +21,13 @@ fn split_elements(options: Str, input: [u8]) -> CommandResult {
 // Returns the contents of the parts that were announced.
 fn parts(stdout: Str) -> List<Text> {
   stdout.lines().map(path => read_file(path) else panic("{path} was announced, but is missing"))
+}
+
+// Returns every file below the folder, by its path.
+fn files_in(folder: Str) -> Map<Text, List<u8>> {
+  var files = main_host().edit_disk(disk => copy disk.files)
+  files.retain((path, _) => path.starts_with("{folder}/"))
+  files
 }
 
 fn failure(exit_code: Int, message: Str) -> CommandResult {
@@ -173,9 +180,37 @@ test "a folder with an earlier run's output is refused, and left as it was" with
   })
 }
 
+test "a file that appears during a run is kept, and the run fails" with scenarios {
+  with_tool(() => {
+    path = each("o/part-000001.csv", "o/set-aside/record-000002.csv")
+    process = start_command("-f csv -o o -l 6")
+    process.type_text("k\n1\n")
+    wait(1s)
+    write_file(path, "mine")
+    process.type_text("too large\n")
+    process.close_input()
+    expect process.wait_for_exit(1s) == 4 and read_file(path) == "mine"
+    expect process.stderr().contains(path)
+    expect not files_in("o").keys().any(name => name.contains("/."))
+  })
+}
+
+test "a run that is killed in a large record doesn't keep the next out of its folder"
+    with scenarios {
+  with_tool(() => {
+    process = start_command("-f json -o o -l 5")
+    process.type_text(`["never closed`)
+    wait(1s)
+    process.signal(:kill)
+    expect process.wait_for_exit(1s) is not none
+    expect split_elements("-l 5", `["too large"]`).exit_code == 1
+    expect read_file("o/set-aside/record-000001.json") == `["too large"]`
+  })
+}
+
 test "a run that saved nothing doesn't keep the next out of its folder" with scenarios {
   with_tool(() => {
-    expect split_elements("-l 5", `["never closed`).exit_code == 3
+    expect split_elements("-l 5", `["never closed`).exit_code == 3 and files_in("o").is_empty()
     expect parts(split_elements("-l 5", "[1]").stdout) == ["[1]"]
   })
 }
@@ -252,7 +287,7 @@ test "a signal saves the whole records that were held, and leaves out a partial 
     if each(false, true) { process.close_input() }
     expect process.wait_for_exit(1s) == 143
     expect parts(process.stdout()) == ["k\n1\n2\n2\n"]
-    expect read_file("o/set-aside/record-000004.csv") is none
+    expect files_in("o").keys() == ["o/part-000001.csv"]
     expect process.stderr().lines() == [
       "safesplit: interrupted by a signal",
       "safesplit: stopped early, after 3 records in 1 part, 0 set aside",

@@ -3,6 +3,7 @@
 import io
 import system
 import tasks
+import ./draft { Draft }
 
 const part_prefix = "part-"
 const set_aside_folder = "set-aside"
@@ -32,7 +33,7 @@ pub fn Output.open(folder: Path, extension: Str) -> Output {
   Output { folder, extension, _lock: lock }
 }
 
-// A run that stops in the middle of a large record can leave set-aside/ empty.
+// A run that fails to save its first large record can leave set-aside/ empty.
 fn has_output(folder: Path) -> Bool {
   names = io.list_names(folder)
   if names.any(name => name.starts_with(part_prefix)) { return true }
@@ -57,16 +58,14 @@ fn announce(part: Path) {
   io.write_stdout(concat([system.raw_name_bytes(part.display()), "\n"]))
 }
 
-// Saves what `fill` adds in a file of its own. The file appears only if `fill` succeeds.
-pub fn Output.set_aside<E>(
-  edit self,
-  record_number: Int,
-  fill: fn(fn([u8]) fails io.Error) fails E | io.Error,
-) {
+// Starts the file of a record that is set aside.
+pub fn Output.start_draft(self) -> Draft { Draft.create(@folder) }
+
+pub fn Output.set_aside(edit self, record_number: Int, take draft: Draft) {
   folder: Path = "{@folder}/{set_aside_folder}"
   path: Path = "{folder}/record-{record_number.zero_pad(number_width)}.{@extension}"
   if @set_aside_count == 0 { io.make_folders(folder) }
-  io.save_with(path, fill)
+  draft.save_new(path)
   @set_aside_count += 1
   Log.line("safesplit: record {record_number} is too large for any part, so it's in {path}")
 }

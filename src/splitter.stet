@@ -63,11 +63,13 @@ fn Splitter.set_aside<S: Scanner>(edit self, edit export: Export<S>) {
   // What has been read of the record is already too large for a part by itself.
   proved require not @packer.fits([export.record])
 
-  @output.set_aside(@record_count + 1, add => {
-    add(@packer.frame.opening)
-    export.pass_on(add)
-    add(@packer.frame.closing)
-  }) catch io.Error { reason: :canceled, .. } {
+  {
+    var draft = @output.start_draft()
+    draft.add(@packer.frame.opening)
+    export.pass_on(piece => draft.add(piece))
+    draft.add(@packer.frame.closing)
+    @output.set_aside(@record_count + 1, draft)
+  } catch io.Error { reason: :canceled, .. } {
     fail InputError.interrupted
   }
 
