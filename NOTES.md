@@ -30,6 +30,8 @@ Parts
 - A limit that leaves no room after the header or the brackets is refused.
 - An export with no records makes no parts. An input with no header or no array is damaged.
 - After damage or a signal, a partly read record is left out, and the last group may be incomplete.
+- An `--out` that can't be created, locked or written is refused with exit code 2 before the first
+  record is read. If a full or failing disk is the cause, the exit code is 4.
 - A file that takes the name of a part or a set-aside record during the run is kept, and the run
   stops with exit code 4.
 - A run that is killed may leave a hidden, unfinished file in the folder. Later runs ignore it.

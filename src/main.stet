@@ -9,7 +9,7 @@ import ./export { Export, InputError }
 import ./frame { Frame }
 import ./json_scanner { JsonScanner }
 import ./options { Options }
-import ./output { FolderTaken, Output }
+import ./output { BadFolder, Output }
 import ./scanning { Scanner }
 import ./splitter { Splitter }
 
@@ -128,7 +128,7 @@ fn run(options: Options) -> Exit {
   split_export(options) catch e {
     match e {
       Refusal(refusal) => report(:refused, refusal.message)
-      FolderTaken(reason) => report(:refused, reason.message)
+      BadFolder(reason) => report(:refused, "{reason}")
       InputError(cause) => report(:bad_input, "{cause}")
       io.Error(cause) => report(:bad_output, "can't write {cause}, so the output is incomplete")
     }

@@ -1,4 +1,5 @@
 // These tests run the real main on a simulated machine.
+import file_details
 import server/scenarios {
   CommandResult, becomes_true, check_concurrent, main_host, read_file, run_command, start_command,
   wait, write_file,
@@ -177,6 +178,24 @@ test "a folder with an earlier run's output is refused, and left as it was" with
     expect split_elements("-l 9", "[1]")
       == failure(2, "the --out folder has an earlier run's parts or set-aside records")
     expect parts(first.stdout) == before and read_file("o/part-000001.json") is none
+  })
+}
+
+test "an --out that is an ordinary file, or is below one, is refused" with scenarios {
+  with_tool(() => {
+    out = each("orders.csv", "orders.csv/parts")
+    expect run_command("-f csv -l 99 -o {out}", orders)
+      == failure(2, "the --out folder can't be used: \"{out}\": it isn't a folder")
+    expect read_file("orders.csv") == orders
+  })
+}
+
+test "a folder that can't be written is refused before any record arrives" with scenarios {
+  with_tool(() => {
+    main_host().run_function(() => file_details.make_folder("o", 0o555))
+    process = start_command("-f csv -l 99 -o {each("o", "o/parts")}")
+    process.type_text("order,item\n")
+    expect process.wait_for_exit(1s) == 2 and process.stderr().ends_with("access is denied\n")
   })
 }
 

@@ -17,20 +17,41 @@ pub type Output {
   pub readonly set_aside_count: Size = 0,
 }
 
-// The parts of two runs in one folder would pass for a single export.
-pub table FolderTaken | message: LogLine {
-  in_use              | "another run is writing to the --out folder"
-  has_old_output      | "the --out folder has an earlier run's parts or set-aside records"
+pub type BadFolder = in_use | has_old_output | unusable(io.Error)
+
+pub BadFolder is Shown {
+  fn text(self) -> LogLine {
+    match self {
+      :in_use => "another run is writing to the --out folder"
+      :has_old_output => "the --out folder has an earlier run's parts or set-aside records"
+      :unusable(e) => "the --out folder can't be used: {e}"
+    }
+  }
 }
 
 pub fn Output.open(folder: Path, extension: Str) -> Output {
-  io.make_folders(folder)
-  lock = io.lock("{folder}/", wait: 0s) catch io.Error { reason: :busy, .. } {
-    fail FolderTaken.in_use
+  lock = reserve(folder) catch io.Error(e) {
+    // A disk that is full or failing says nothing about the choice of folder.
+    if e.reason is :full | :other | :canceled { fail e }
+    fail BadFolder.unusable(e)
   }
 
-  if has_output(folder) { fail FolderTaken.has_old_output }
   Output { folder, extension, _lock: lock }
+}
+
+// The parts of two runs in one folder would pass for a single export.
+fn reserve(folder: Path) -> io.Lock {
+  io.make_folders(folder)
+  lock = io.lock("{folder}/", wait: 0s) catch io.Error { reason: :busy, .. } {
+    fail BadFolder.in_use
+  }
+
+  if has_output(folder) { fail BadFolder.has_old_output }
+
+  // Finds out that the folder is read-only before a part's worth of the pipe has been used up.
+  trial = Draft.create(folder)
+  _ = take trial
+  lock
 }
 
 // A run that fails to save its first large record can leave set-aside/ empty.
