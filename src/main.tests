@@ -4,6 +4,7 @@ import server/scenarios {
   CommandResult, becomes_true, check_concurrent, main_host, read_file, run_command, start_command,
   wait, write_file,
 }
+import ./model
 
 const orders = "order,item\n1,pen\n2,ink\n2,nib\n3,pad\n"
 
@@ -33,6 +34,75 @@ fn files_in(folder: Str) -> Map<Text, List<u8>> {
 
 fn failure(exit_code: Int, message: Str) -> CommandResult {
   CommandResult { exit_code, stderr: "safesplit: {message}\n" }
+}
+
+type PieceSize = Int where 1 <= it <= 64
+
+// Gives the input to a run through a pipe, and lets it read each piece before it sends the next.
+fn run_in_pieces(arguments: Str, input: [u8], piece_size: PieceSize) -> CommandResult {
+  process = start_command(arguments)
+  for piece in input.chunks(piece_size) {
+    process.type_bytes(piece)
+    wait(10ms)
+  }
+
+  process.close_input()
+  exit_code = process.wait_for_exit(1m) else panic("the run didn't end with its input")
+  CommandResult { exit_code, stdout: process.stdout(), stderr: process.stderr() }
+}
+
+// With no piece size, the export is a file.
+fn expect_same_as_model(case: model.Case, piece_size: PieceSize?) {
+  with_tool(() => {
+    result = if piece_size is some(size) {
+      run_in_pieces(case.arguments(), case.input(), size)
+    } else {
+      write_file("export", case.input())
+      run_command("{case.arguments()} export")
+    }
+
+    expected = case.expected()
+    expect files_in("o") == expected.files and result.stdout == expected.stdout
+    expect result.exit_code == expected.exit_code
+    expect result.stderr.ends_with(" {expected.summary}\n")
+  })
+}
+
+test "a run does just what the model does" (case: model.Case, piece_size: PieceSize?)
+    with scenarios {
+  set_time_limit(120s)
+  expect_same_as_model(case, piece_size)
+}
+
+// Generated exports seldom have a large record between two that share a key, at just the right
+// limit.
+test "a run does what the model does at every limit, with large records in and between groups"
+    with scenarios {
+  set_time_limit(120s)
+  records: List<(model.Key, model.Padding)> = [
+    (:b, 9),
+    (:a, 0),
+    (:b, 40),
+    (:a, 1),
+    (:a, 2),
+    (:b, 0),
+    (:b, 40),
+    (:b, 3),
+    (:missing, 0),
+    (:missing, 1),
+    (:empty, 0),
+    (:empty, 0),
+    (:missing, 40),
+    (:empty, 5),
+  ]
+
+  case = model.Case {
+    format: each(model.Format.all),
+    items: records.map(((key, padding)) => model.Item { key, padding }),
+    room: each(-1..=150),
+  }
+
+  expect_same_as_model(case, none)
 }
 
 test "an order stays with its items, under a repeated header" with scenarios {
