@@ -347,23 +347,34 @@ test "a full disk fails the run, and no part is announced" with scenarios {
   })
 }
 
-test "whatever fails, a part is whole or absent, and is there if it was announced" with scenarios {
-  input = "k\n1\n2\n2\ntoo large\n3\n"
-  expected = [
-    ("o/part-000001.csv", "k\n1\n"),
-    ("o/part-000002.csv", "k\n2\n2\n"),
-    ("o/part-000003.csv", "k\n3\n"),
-    ("o/set-aside/record-000004.csv", "k\ntoo large\n"),
-  ]
-
+// Splits an export under the faults that `replay` names, or else under generated ones.
+fn expect_whole_parts(replay: Str = "") {
   with_tool(() => {
-    result = simulate(() => split_rows("-l 6 -k k", input))
+    result = simulate(replay: replay, () => split_rows("-l 6 -k k", "k\n1\n2\n2\ntoo large\n3\n"))
     expect result.exit_code != 0
+
+    // If the input stops in the middle of the second group, what has arrived of it fits in part 1.
+    arrived = Stdin.read_into.calls.sum(call => if call.result is some(:ok(n)) { n } else { 0 })
+    expected = [
+      ("o/part-000001.csv", if 6 <= arrived < 8 { "k\n1\n2\n" } else { "k\n1\n" }),
+      ("o/part-000002.csv", "k\n2\n2\n"),
+      ("o/part-000003.csv", "k\n3\n"),
+      ("o/set-aside/record-000004.csv", "k\ntoo large\n"),
+    ]
+
     for (path, contents) in expected {
       is_promised = result.exit_code == 1 or result.stdout.contains(path)
       expect read_file(path) == contents or (read_file(path) is none and not is_promised)
     }
   })
+}
+
+test "whatever fails, a part is whole or absent, and is there if it was announced" with scenarios {
+  expect_whole_parts()
+}
+
+test "a pipe that fails in the middle of a group keeps the rows that arrived" with scenarios {
+  expect_whole_parts(replay: "short_reads(stdin, 1), error(Stdin.read_into, 7, failed(other))")
 }
 
 test "a signal saves the whole records that were held, and leaves out a partial one"
