@@ -1,10 +1,13 @@
 // Finds the rows of a CSV export. The first row is the header.
 //
 // A quote opens a quoted cell only at the start of a cell, so the one in `5" pipe` is data.
-import csv
-import ./scanning { Capture, Damage, Scanned, Scanner }
+part csv_rules
 
-type Place =
+import csv
+import ./rules { Rules, Step, stop_in }
+import ./scanning { Capture, Damage, Problem, Scanned, Scanner, captured }
+
+pub type Place =
   | cell_start
   | bare         // in a cell that isn't quoted
   | bare_return  // after a CR there, which is data unless an LF follows
@@ -35,33 +38,59 @@ pub fn CsvScanner.set_key_column(edit self, column: Size) { @key_column = column
 
 pub CsvScanner is Scanner {
   fn scan(edit self, input: [u8]) -> Scanned fails Damage {
+    spec stop = stop_in<CsvScanner>(input, old @row(), 0, 0)
+    claim if succeeds { stop.matches(result, @row()) }
+    claim if fails damage { stop.problem == damage.problem and stop.to == damage.at }
+
     var at = 0
     while at < input.size {
+      invariant 0 <= at <= input.size and identical(stop_in<CsvScanner>(input, @row(), 0, at), stop)
+
       byte = input[at]
       if byte == '\n' and @place is not :quoted {
         return Scanned { from: 0, to: at + 1, outcome: @end_row() }
       }
 
-      at += @advance(input[at..]) catch problem { fail Damage { problem, at } }
+      at = @advance(input, at) catch problem { fail Damage { problem, at } }
     }
 
     Scanned { from: 0, to: input.size, outcome: :unfinished }
   }
 
   fn end(edit self) -> Bool fails Damage {
+    spec last = (old @row()).step_at_end()
+    claim if succeeds {
+      last.role == if result { :after_text } else { :padding }
+    }
+
+    claim if succeeds { identical(@row(), last.state) }
+    claim if fails damage { last.role == :damage(damage.problem) }
+
     if @place is :quoted { fail Damage { problem: :unclosed_quote } }
     not @is_row_blank and @end_row() is :record
   }
 
   fn key(self) -> [u8]? {
+    claim result == CsvScanner.key_in(@row())
+
     if @has_key { @cell.get() } else { none }
   }
 }
 
-// Reads from the start of `input`, which isn't a row's final LF, and returns how many bytes it
-// took. That's 0 if they have to be read again from the new place.
-fn CsvScanner.advance(edit self, input: [u8]) -> Size {
-  byte = input[0]
+// Reads from `input[at]`, which isn't a row's final LF, and returns where it stopped. That's `at`
+// if the byte has to be read again from the new place.
+fn CsvScanner.advance(edit self, input: [u8], at: Size) -> Size {
+  proved require at < input.size and (input[at] != '\n' or @place is :quoted)
+  claim if fails problem { (old @row()).problem(input[at]) == problem }
+  claim if succeeds {
+    at <= result <= input.size
+      and identical(
+        stop_in<CsvScanner>(input, @row(), 0, result),
+        stop_in<CsvScanner>(input, old @row(), 0, at),
+      )
+  }
+
+  byte = input[at]
   match @place {
     :cell_start if byte == '"' => {
       @start_cell()
@@ -71,7 +100,7 @@ fn CsvScanner.advance(edit self, input: [u8]) -> Size {
     :cell_start => {
       @start_cell()
       @place = :bare
-      return 0
+      return at
     }
     :bare | :after_quote if byte == @separator => {
       @end_cell()
@@ -79,47 +108,56 @@ fn CsvScanner.advance(edit self, input: [u8]) -> Size {
     }
     :bare if byte == '\r' => @place = :bare_return
     :bare => {
-      size = input.find_where(b => b == @separator or b == '\n' or b == '\r') else input.size
-      @add_text(input[..size])
-      return size
+      rest = input[at..]
+      to = at + (rest.find_where(b => b == @separator or b == '\n' or b == '\r') else rest.size)
+      proof passes_run(input, @row(), at, to)
+      @add_text(input[at..to])
+      return to
     }
     :bare_return => {
       // If lines end in CR alone, the whole export would pass for a header with no rows.
-      if @is_in_header { fail scanning.Problem.bare_return_in_header }
+      if @is_in_header { fail Problem.bare_return_in_header }
       @add_text("\r")
       @place = :bare
-      return 0
+      return at
     }
     :quoted if byte == '"' => @place = :after_quote
     :quoted => {
-      size = input.find_or_end('"')
-      @add_text(input[..size])
-      return size
+      to = at + input[at..].find_or_end('"')
+      proof passes_run(input, @row(), at, to)
+      @add_text(input[at..to])
+      return to
     }
     :after_quote if byte == '"' => {
       @add_text("\"")
       @place = :quoted
     }
     :after_quote if byte == '\r' => @place = :closing_return
-    :after_quote | :closing_return => fail scanning.Problem.text_after_quote
+    :after_quote | :closing_return => fail Problem.text_after_quote
   }
 
-  1
+  at + 1
 }
 
 fn CsvScanner.is_cell_wanted(self) -> Bool { @is_in_header or @key_column == @column }
 
 fn CsvScanner.start_cell(edit self) {
+  claim identical(@row(), (old @row()).in_new_cell())
+
   if @column == 0 { @has_key = false }
   if @is_cell_wanted() { @cell.clear() }
 }
 
 fn CsvScanner.add_text(edit self, text: [u8]) {
+  claim identical(@row(), (old @row()).with_text(text))
+
   @is_row_blank = false
   if @is_cell_wanted() { @cell.add(text) }
 }
 
 fn CsvScanner.end_cell(edit self) {
+  claim identical(@row(), (old @row()).after_cell())
+
   if @is_in_header and @cell.get() is some(name) { @column_names.push(name) }
   if @key_column == @column { @has_key = true }
   @column += 1
@@ -127,6 +165,9 @@ fn CsvScanner.end_cell(edit self) {
 }
 
 fn CsvScanner.end_row(edit self) -> scanning.Outcome {
+  claim identical(@row(), (old @row()).ended())
+  claim result == if (old @row()).is_record() { :record } else { :blank }
+
   // Where there is only one column, a blank line is how a row with an empty cell is written.
   is_record = not @is_row_blank or @column_names.size == 1
   if is_record {

@@ -38,11 +38,23 @@ pub table Problem       | message: Str {
 }
 
 // Collects bytes that arrive in pieces, and gives up on them once there are more than `max_size`.
-pub type Capture { max_size: Size, bytes: List<u8> = [], is_too_long: Bool = false }
+pub type Capture { pub readonly max_size: Size, bytes: List<u8> = [], is_too_long: Bool = false }
 
 pub fn Capture.new(max_size: Size) -> Capture { Capture { max_size } }
 
+pub spec fn Capture.contents(self) -> List<u8>? {
+  if @is_too_long { none } else { @bytes }
+}
+
+// What a Capture holds after it's given a piece.
+pub spec fn captured(so_far: List<u8>?, piece: [u8], max_size: Int) -> List<u8>? {
+  if so_far is some(bytes) and bytes.size + piece.size <= max_size { bytes + piece } else { none }
+}
+
 pub fn Capture.add(edit self, piece: [u8]) {
+  claim identical(@contents(), captured(old @contents(), piece, @max_size))
+    and @max_size == old @max_size
+
   if @bytes.size + piece.size > @max_size { @is_too_long = true }
   if not @is_too_long { @bytes.extend(piece) }
 }
