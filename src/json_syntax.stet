@@ -1,5 +1,6 @@
 // Checks JSON that arrives in pieces, by the grammar of RFC 8259, and names its tokens. The json
 // library needs a whole document in memory, which even one element of an export may not fit in.
+part json_grammar
 
 pub data Token { kind: Kind, size: Size }
 
@@ -15,12 +16,12 @@ pub type Kind =
 
 pub type NotJson {}
 
-type Container = array | object
+pub type Container = array | object
 
 // What has to come next, between tokens.
-type Expected = value | value_or_close | name | name_or_close | colon | comma_or_close | nothing
+pub type Expected = value | value_or_close | name | name_or_close | colon | comma_or_close | nothing
 
-type Place =
+pub type Place =
   | between(Expected)
   | string
   | escape
@@ -30,16 +31,16 @@ type Place =
   | word(Word, matched: Size)
 
 // The part of a number that was read last.
-table NumberPart | can_end: Bool {
-  start          | false
-  minus          | false
-  zero           | true
-  whole          | true
-  point          | false
-  fraction       | true
-  e              | false
-  exponent_sign  | false
-  exponent       | true
+pub table NumberPart | can_end: Bool {
+  start              | false
+  minus              | false
+  zero               | true
+  whole              | true
+  point              | false
+  fraction           | true
+  e                  | false
+  exponent_sign      | false
+  exponent           | true
 }
 
 table next_part(part: NumberPart, byte: u8) -> NumberPart? {
@@ -54,10 +55,10 @@ table next_part(part: NumberPart, byte: u8) -> NumberPart? {
   _                                 | _          => none
 }
 
-table Word | text: Str {
-  yes      | "true"
-  no       | "false"
-  null     | "null"
+pub table Word | text: Str {
+  yes          | "true"
+  no           | "false"
+  null         | "null"
 }
 
 // The narrower ranges rule out overlong forms, surrogates and anything past U+10FFFF.
@@ -94,12 +95,21 @@ pub fn Syntax.is_complete(self) -> Bool { @place is :between(:nothing) }
 // Reads a token, or a piece of one, from the start of `input`.
 pub fn Syntax.next(edit self, input: [u8]) -> Token {
   require not input.is_empty()
+  claim if succeeds { (old @grammar()).reads(input, result, @grammar()) }
+  claim if fails {
+    (old @grammar()).move(input[0]) is none
+      and (@place is :between(:nothing)) == (old @place is :between(:nothing))
+  }
 
   byte = input[0]
   match @place {
-    :between(_) if whitespace.has(byte) => Token { kind: :space, size: input.skip(0, whitespace) }
+    :between(_) if whitespace.has(byte) => {
+      size = input.skip(0, whitespace)
+      proof passes_space(@grammar(), input[..size - 1])
+      Token { kind: :space, size }
+    }
     :between(expected) => @start_token(expected, input)
-    :string => @read_string(input, 0)
+    :string => @read_string(input, 0, is_name: @is_in_name)
     :escape if byte == 'u' => @string_piece(:hex_digits(4), 1)
     :escape if short_escapes.has(byte) => @string_piece(:string, 1)
     :hex_digits(left) if byte.to_digit(16) is not none => {
@@ -115,14 +125,13 @@ pub fn Syntax.next(edit self, input: [u8]) -> Token {
 }
 
 fn Syntax.start_token(edit self, expected: Expected, input: [u8]) -> Token {
+  proved require @place == :between(expected) and input.size > 0 and not whitespace.has(input[0])
+
   match (expected, input[0]) {
     (:value_or_close | :comma_or_close, ']') => @close(:array)
     (:name_or_close | :comma_or_close, '}') => @close(:object)
     (:value | :value_or_close, _) => @start_value(input)
-    (:name | :name_or_close, '"') => {
-      @is_in_name = true
-      @read_string(input, 1)
-    }
+    (:name | :name_or_close, '"') => @read_string(input, 1, is_name: true)
     (:colon, ':') => @punctuation(:colon, :value)
     (:comma_or_close, ',') => {
       @punctuation(:comma, if @containers.last() == :object { :name } else { :value })
@@ -132,13 +141,14 @@ fn Syntax.start_token(edit self, expected: Expected, input: [u8]) -> Token {
 }
 
 fn Syntax.start_value(edit self, input: [u8]) -> Token {
+  proved require @place is :between(:value | :value_or_close)
+  proved require input.size > 0 and not whitespace.has(input[0])
+  proved require input[0] != ']' or @place is :between(:value)
+
   match input[0] {
     '[' => @open(:array, :value_or_close)
     '{' => @open(:object, :name_or_close)
-    '"' => {
-      @is_in_name = false
-      @read_string(input, 1)
-    }
+    '"' => @read_string(input, 1, is_name: false)
     't' => @read_word(:yes, 0, 't')
     'f' => @read_word(:no, 0, 'f')
     'n' => @read_word(:null, 0, 'n')
@@ -167,8 +177,24 @@ fn Syntax.end_value(edit self, kind: Kind, size: Size) -> Token {
 }
 
 // A byte that isn't allowed is left for the next call, so that a failure is always at `input[0]`.
-fn Syntax.read_string(edit self, input: [u8], from: Size) -> Token {
+fn Syntax.read_string(edit self, input: [u8], from: Size, is_name: Bool) -> Token {
+  spec inside = Grammar { ..old @grammar(), is_in_name: is_name }.string_byte(:string)
+  proved require input.size > 0 and from <= 1
+  proved require if from == 0 {
+    @place is :string and is_name == @is_in_name
+  } else {
+    identical(@grammar().move(input[0]), some(inside))
+  }
+
+  claim if succeeds { (old @grammar()).reads(input, result, @grammar()) }
+  claim if fails {
+    (old @grammar()).move(input[0]) is none and @place == old @place
+  }
+
+  @is_in_name = is_name
   at = input.skip(from, unescaped)
+  proof if at > 0 { passes_string(old @grammar(), input[..at], inside) }
+  proof if at > 1 { passes_string(old @grammar(), input[..at - 1], inside) }
   byte = input.get(at) else return @string_piece(:string, at)
   if byte == '"' and @is_in_name { return @string_piece(:between(:colon), at + 1) }
   if byte == '"' { return @end_value(:scalar_end, at + 1) }
@@ -184,8 +210,23 @@ fn Syntax.string_piece(edit self, next: Place, size: Size) -> Token {
 }
 
 fn Syntax.read_number(edit self, from: NumberPart, input: [u8]) -> Token {
+  spec start = old @grammar()
+  proved require input.size > 0 and identical(start.move(input[0]), start.in_number(from, input[0]))
+  claim if succeeds { start.reads(input, result, @grammar()) }
+  claim if fails { start.move(input[0]) is none and @place == old @place }
+
   var part = from, size = 0
   while size < input.size and next_part(part, input[size]) is some(next) {
+    invariant 0 <= size <= input.size
+    invariant if size == 0 {
+      part == from
+    } else {
+      identical(
+        start.across(input[..size], :scalar),
+        some(Grammar { ..start, place: :number(part) }),
+      )
+    }
+
     part = next
     size += 1
   }
