@@ -1,7 +1,10 @@
 // Finds the elements of one JSON array. An element's key is the value of one of its own members.
+part json_rules
+
 import json
-import ./json_syntax { Kind, Syntax }
-import ./scanning { Capture, Damage, Scanned, Scanner }
+import ./json_syntax { Grammar, Kind, Syntax, Token, lead_kind }
+import ./rules { Role, Rules, Step, Stop, stop_in }
+import ./scanning { Capture, Damage, Scanned, Scanner, captured }
 
 // How many arrays and objects are around a token.
 const outside_array = 0
@@ -29,8 +32,16 @@ pub fn JsonScanner.new(take key_name: Text?, max_key_size: Size) -> JsonScanner 
 
 pub JsonScanner is Scanner {
   fn scan(edit self, input: [u8]) -> Scanned fails Damage {
+    spec stop = stop_in<JsonScanner>(input, old @element(), 0, 0)
+    claim if succeeds { stop.matches(result, @element()) }
+    claim if fails damage { stop.problem == damage.problem and stop.to == damage.at }
+
     var from = 0, at = 0
     while at < input.size {
+      invariant 0 <= from <= at <= input.size
+        and identical(stop_in<JsonScanner>(input, @element(), from, at), stop)
+
+      spec before = @element()
       depth_before = @syntax.depth()
       token = @syntax.next(input[at..]) catch _ {
         fail Damage {
@@ -39,11 +50,13 @@ pub JsonScanner is Scanner {
         }
       }
 
+      proof passes_token(input, before, from, at, token, @syntax.grammar())
       level = min(depth_before, @syntax.depth())
       to = at + token.size
       if level == outside_array {
         if token.kind is :close { return Scanned { from: to, to, outcome: :no_more_records } }
-        if token.kind is not :space and input[at] != '[' { fail Damage { problem: :not_array, at } }
+        is_opening = token.kind is :open and input[at] == '['
+        if token.kind is not :space and not is_opening { fail Damage { problem: :not_array, at } }
         from = to
       } else if level == in_array {
         if token.kind is :space | :comma { from = to }
@@ -51,7 +64,7 @@ pub JsonScanner is Scanner {
           @end_element()
           return Scanned { from, to, outcome: :record }
         }
-      } else if @key_name is not none {
+      } else {
         @follow_key(token.kind, input[at..to], is_own_member: level == in_element)
       }
 
@@ -63,21 +76,34 @@ pub JsonScanner is Scanner {
 
   // A number at the very end isn't a record, since some of its digits may be missing.
   fn end(edit self) -> Bool fails Damage {
+    spec last = (old @element()).step_at_end()
+    claim if succeeds {
+      last.role == if result { :after_text } else { :padding }
+    }
+
+    claim if succeeds { identical(@element(), last.state) }
+    claim if fails damage { last.role == :damage(damage.problem) }
+
     if not @syntax.is_complete() { fail Damage { problem: :unclosed_array } }
     false
   }
 
   fn key(self) -> [u8]? {
+    claim result == JsonScanner.key_in(@element())
+
     if @key_value is some(value) { value.bytes } else { none }
   }
 }
 
 // If the key's name is repeated, the last one counts, as it does for most readers of JSON.
 fn JsonScanner.follow_key(edit self, kind: Kind, text: [u8], is_own_member: Bool) {
+  claim identical(@element(), (old @element()).following_key(kind, text, is_own_member))
+
+  wanted = @key_name else return
   match kind {
     :name if is_own_member => @name.add(text)
     :colon if is_own_member => {
-      @is_in_key = @name.get() is some(name) and @is_key_name(name)
+      @is_in_key = @name.get() is some(name) and is_spelling_of(name, wanted)
       @name.clear()
       if @is_in_key { @key_as_written.clear() }
     }
@@ -87,18 +113,23 @@ fn JsonScanner.follow_key(edit self, kind: Kind, text: [u8], is_own_member: Bool
   }
 }
 
-fn JsonScanner.is_key_name(self, quoted: [u8]) -> Bool {
-  wanted = @key_name else return false
-  if not quoted.has('\\') { return quoted[1..quoted.size - 1] == wanted.bytes }
-  json.unquote(quoted.utf8() else panic("a name was checked to be UTF-8")) == wanted
-}
-
 fn JsonScanner.end_element(edit self) {
+  claim identical(@element(), (old @element()).ended())
+
   @key_value = none
   if @key_as_written.get() is some(written) and not written.is_empty() {
-    @key_value = json.normalize(written) catch _ { panic("a key was checked to be JSON") }
+    @key_value = normalized(written) else panic("a key was checked to be JSON")
   }
 
   @key_as_written.clear()
   @is_in_key = false
+}
+
+fn is_spelling_of(quoted: [u8], name: Str) -> Bool {
+  if not quoted.has('\\') { return quoted[1..quoted.size - 1] == name.bytes }
+  json.unquote(quoted.utf8() else panic("a name was checked to be UTF-8")) == name
+}
+
+fn normalized(written: [u8]) -> Text? {
+  json.normalize(written) catch _ { none }
 }
