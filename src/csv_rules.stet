@@ -32,6 +32,15 @@ spec fn Row.step_at_end(self) -> Step<ProofOnly<Row>> {
   }
 }
 
+spec fn Row.progress(self) -> Progress? {
+  match @place {
+    _ if not @is_blank => :inside
+    :cell_start => :outside
+    :bare_return => :maybe_blank
+    else => none
+  }
+}
+
 spec fn Row.problem(self, byte: u8) -> Problem? {
   match @place {
     :bare_return if @is_header => :bare_return_in_header
@@ -118,11 +127,19 @@ spec fn CsvScanner.row(self) -> Row {
 pub CsvScanner is Rules {
   State = ProofOnly<Row>
   spec fn state(self) -> ProofOnly<Row> { @row() }
+  spec fn progress(row: ProofOnly<Row>) -> Progress? { row.progress() }
   spec fn step(row: ProofOnly<Row>, byte: u8) -> Step<ProofOnly<Row>> { row.step(byte) }
   spec fn step_at_end(row: ProofOnly<Row>) -> Step<ProofOnly<Row>> { row.step_at_end() }
   spec fn key_in(row: ProofOnly<Row>) -> [u8]? {
     if row.has_key { row.cell } else { none }
   }
+}
+
+// Nothing is left out of the rows but the line endings of blank lines.
+pub proof fn drops_only_blank_lines(row: Row, byte: u8) {
+  spec step = row.step(byte)
+  claim step.role is :text | :last_text | :damage(_) or (step.role is :blank_end and byte == '\n')
+  claim if step.role is :text and step.state.progress() == :maybe_blank { byte == '\r' }
 }
 
 // Whether the byte only adds to the text of the cell.

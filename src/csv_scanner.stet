@@ -4,7 +4,7 @@
 part csv_rules
 
 import csv
-import ./rules { Rules, Step, stop_in }
+import ./rules { Progress, Rules, Step, stop_in }
 import ./scanning { Capture, Damage, Problem, Scanned, Scanner, captured }
 
 pub type Place =
@@ -38,10 +38,7 @@ pub fn CsvScanner.set_key_column(edit self, column: Size) { @key_column = column
 
 pub CsvScanner is Scanner {
   fn scan(edit self, input: [u8]) -> Scanned fails Damage {
-    spec stop = stop_in<CsvScanner>(input, old @row(), 0, 0)
-    claim if succeeds { stop.matches(result, @row()) }
-    claim if fails damage { stop.problem == damage.problem and stop.to == damage.at }
-
+    spec stop = stop_in<CsvScanner>(input, @row(), 0, 0)
     var at = 0
     while at < input.size {
       invariant 0 <= at <= input.size and identical(stop_in<CsvScanner>(input, @row(), 0, at), stop)
@@ -58,21 +55,11 @@ pub CsvScanner is Scanner {
   }
 
   fn end(edit self) -> Bool fails Damage {
-    spec last = (old @row()).step_at_end()
-    claim if succeeds {
-      last.role == if result { :after_text } else { :padding }
-    }
-
-    claim if succeeds { identical(@row(), last.state) }
-    claim if fails damage { last.role == :damage(damage.problem) }
-
     if @place is :quoted { fail Damage { problem: :unclosed_quote } }
     not @is_row_blank and @end_row() is :record
   }
 
   fn key(self) -> [u8]? {
-    claim result == CsvScanner.key_in(@row())
-
     if @has_key { @cell.get() } else { none }
   }
 }

@@ -39,6 +39,22 @@ spec fn Element.depth(self) -> Int { @grammar.containers.size }
 
 spec fn Element.is_closed(self) -> Bool { @grammar.place is :between(:nothing) }
 
+spec fn Element.progress(self) -> Progress? {
+  if @depth() > 0 and @grammar.containers[0] is not :array { return none }
+  if @depth() >= in_element {
+    return if @is_closed() { none } else { :inside }
+  }
+
+  match (@depth() == in_array, @grammar.place) {
+    (false, :between(:value)) => :outside
+    (false, :between(:nothing)) => :closed
+    (true, :between(:value | :value_or_close | :comma_or_close)) => :outside
+    (false, _) | (true, :between(_)) => none
+    (true, :number(_) | :word(_, _)) => :inside
+    (true, _) => if @grammar.is_in_name { none } else { :inside }
+  }
+}
+
 // `text` is a token, or a piece of one, which leads to `grammar`.
 spec fn Element.after(self, grammar: Grammar, kind: Kind, text: [u8]) -> Step<State> {
   state = Element { ..self, grammar }
@@ -116,10 +132,24 @@ spec fn JsonScanner.element(self) -> Element {
 pub JsonScanner is Rules {
   State = ProofOnly<Element>
   spec fn state(self) -> State { @element() }
+  spec fn progress(element: State) -> Progress? { element.progress() }
   spec fn step(element: State, byte: u8) -> Step<State> { element.step(byte) }
   spec fn step_at_end(element: State) -> Step<State> { element.step_at_end() }
   spec fn key_in(element: State) -> [u8]? {
     if element.key is some(key) { key.bytes } else { none }
+  }
+}
+
+// Nothing is left out of the elements but whitespace, and the array's own brackets and commas.
+pub proof fn drops_only_punctuation(element: Element, byte: u8) {
+  spec role = element.step(byte).role
+  claim role is not :blank_end
+  claim if role is :padding {
+    byte is ' ' | '\t' | '\r' | '\n' | '[' | ',' and element.depth() <= in_array
+  }
+
+  claim if role is :closing and element.progress() is not none {
+    byte == ']' and element.depth() == in_array
   }
 }
 

@@ -3,7 +3,7 @@ part json_rules
 
 import json
 import ./json_syntax { Grammar, Kind, Syntax, Token, lead_kind }
-import ./rules { Role, Rules, Step, Stop, stop_in }
+import ./rules { Progress, Role, Rules, Step, Stop, stop_in }
 import ./scanning { Capture, Damage, Scanned, Scanner, captured }
 
 // How many arrays and objects are around a token.
@@ -32,10 +32,7 @@ pub fn JsonScanner.new(take key_name: Text?, max_key_size: Size) -> JsonScanner 
 
 pub JsonScanner is Scanner {
   fn scan(edit self, input: [u8]) -> Scanned fails Damage {
-    spec stop = stop_in<JsonScanner>(input, old @element(), 0, 0)
-    claim if succeeds { stop.matches(result, @element()) }
-    claim if fails damage { stop.problem == damage.problem and stop.to == damage.at }
-
+    spec stop = stop_in<JsonScanner>(input, @element(), 0, 0)
     var from = 0, at = 0
     while at < input.size {
       invariant 0 <= from <= at <= input.size
@@ -76,21 +73,11 @@ pub JsonScanner is Scanner {
 
   // A number at the very end isn't a record, since some of its digits may be missing.
   fn end(edit self) -> Bool fails Damage {
-    spec last = (old @element()).step_at_end()
-    claim if succeeds {
-      last.role == if result { :after_text } else { :padding }
-    }
-
-    claim if succeeds { identical(@element(), last.state) }
-    claim if fails damage { last.role == :damage(damage.problem) }
-
     if not @syntax.is_complete() { fail Damage { problem: :unclosed_array } }
     false
   }
 
   fn key(self) -> [u8]? {
-    claim result == JsonScanner.key_in(@element())
-
     if @key_value is some(value) { value.bytes } else { none }
   }
 }

@@ -1,6 +1,6 @@
 // What it means for a scanner to be right. A format's rules read one byte at a time, so they know
 // nothing of the pieces that the input arrives in. Nothing here is compiled into the program.
-import ./scanning { Outcome, Problem, Scanned }
+import ./scanning { Damage, Outcome, Problem, Scanned }
 
 // What a byte is to the export.
 pub spec type Role =
@@ -14,6 +14,37 @@ pub spec type Role =
 
 pub spec data Step<State> { state: State, role: Role }
 
+// How much of a record the bytes so far have begun.
+pub type Progress =
+  | outside
+  | maybe_blank  // One byte, which may turn out to start a blank line.
+  | inside
+  | closed  // There are no more records.
+
+// Whatever the format, nothing is dropped from a record that has begun.
+pub spec fn may_follow(before: Progress, role: Role, after: Progress?) -> Bool {
+  match role {
+    :padding => before is :outside | :closed and after == before
+    :text =>
+      (before is not :closed and after == :inside) or (before is :outside and after == :maybe_blank)
+    :last_text => before is not :closed and after == :outside
+    :after_text => before is :inside and after == :outside
+    :blank_end => before is :outside | :maybe_blank and after == :outside
+    :closing => before is :outside and after == :closed
+    :damage(_) => true
+  }
+}
+
+// Whether a record could have begun with that much text.
+pub spec fn suits(progress: Progress?, text_size: Int) -> Bool {
+  match progress {
+    some(:outside | :closed) => text_size == 0
+    some(:maybe_blank) => text_size == 1
+    some(:inside) => text_size > 0
+    none => false
+  }
+}
+
 pub trait Rules {
   // All that the rules remember of the bytes so far, along with the options.
   type State
@@ -21,10 +52,19 @@ pub trait Rules {
   // Where this scanner has got to.
   spec state(self) -> Self.State
 
-  spec step(state: Self.State, byte: u8) -> Step<Self.State>
+  // Returns none for a state that no input leads to.
+  spec progress(state: Self.State) -> Progress?
 
-  // The end of the input is `padding`, `after_text` or `damage`.
+  spec step(state: Self.State, byte: u8) -> Step<Self.State>
+    claim if Self.progress(state) is some(before) {
+      may_follow(before, result.role, Self.progress(result.state))
+    }
+
   spec step_at_end(state: Self.State) -> Step<Self.State>
+    claim if Self.progress(state) is some(before) {
+      result.role is :damage(_)
+        or result.role == if before is :inside { :after_text } else { :padding }
+    }
 
   // The key of the record that was just completed.
   spec key_in(state: Self.State) -> [u8]?
@@ -45,6 +85,10 @@ pub spec fn Stop.matches(self, scanned: Scanned, state: State) -> Bool {
     and @from == scanned.from
     and @to == scanned.to
     and @outcome == scanned.outcome
+}
+
+pub spec fn Stop.is_at(self, damage: Damage) -> Bool {
+  @problem == damage.problem and @to == damage.at
 }
 
 // Scans a piece from `at` on, where `piece[from..at]` is text.

@@ -1,16 +1,32 @@
 // What the scanners of both formats have in common. A scanner is given the export in pieces of any
 // size, and says where each record begins and ends. It keeps only a record's key, so a record can
 // be far larger than memory.
+import ./rules { Rules, Step, stop_in }
 
-pub trait Scanner {
+// A scanner does just what its rules do, however many bytes it takes at once.
+pub trait Scanner: Rules {
   // Reads `input` as far as the end of the next record, or else all of it.
   scan(edit self, input: [u8]) -> Scanned fails Damage
+    claim if succeeds {
+      stop_in<Self>(input, (old self).state(), 0, 0).matches(result, @state())
+    }
+    claim if fails damage { stop_in<Self>(input, (old self).state(), 0, 0).is_at(damage) }
 
   // Ends the input, and returns true if that completes a record.
   end(edit self) -> Bool fails Damage
+    claim if succeeds {
+      identical(Self.step_at_end((old self).state()), Step {
+        state: @state(),
+        role: if result { :after_text } else { :padding },
+      })
+    }
+    claim if fails damage {
+      Self.step_at_end((old self).state()).role == :damage(damage.problem)
+    }
 
   // Returns the key of the record that was just completed, if it has one.
   key(self) -> [u8]?
+    claim result == Self.key_in(@state())
 }
 
 // The scanner read `input[..to]`, of which `input[from..to]` belongs to a record.
