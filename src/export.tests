@@ -22,10 +22,12 @@ test "a record that is too large is passed on without being held whole" {
   rest = if large.ends_with("\n") { "last\n" } else { "" }
   var export = open_csv("a\n{large}{rest}"), passed = List<u8>()
   expect export.next(5) == :fits and export.next(5) == :too_large
-  export.pass_on(piece => {
-    expect piece.size < 200_000
-    passed.extend(piece)
-  })
+  loop {
+    expect export.record.size < 200_000
+    passed.extend(export.record)
+    if not export.is_mid_record { break }
+    export.next_piece()
+  }
 
   expect passed == large.bytes
   if rest != "" {

@@ -86,6 +86,9 @@ fn split_json(options: Options) -> Exit {
 
 // The byte-order mark is repeated with the header, since spreadsheets go by it.
 fn read_header(edit rows: Export<CsvScanner>, limit: Size) -> List<u8> {
+  proved require rows.is_between_records()
+  claim if succeeds { rows.is_between_records() and result.size < limit }
+
   mark = if rows.has_byte_order_mark { export.byte_order_mark[..] } else { [] }
   match rows.next(limit - mark.size - 1) {
     :fits => concat([mark, rows.record])
@@ -106,6 +109,8 @@ fn find_column(names: [List<u8>], name: Str) -> Size {
 }
 
 fn split<S: Scanner>(edit records: Export<S>, take frame: Frame, options: Options) -> Exit {
+  proved require records.is_between_records() and frame.room(options.limit.bytes) >= 1
+
   output = Output.open(options.out.path(), extension: options.format.name)
   var splitter =
     Splitter.new(output, frame, options.limit.bytes, expects_keys: options.key is not none)

@@ -107,3 +107,149 @@ pub spec fn stop_in<R: Rules>(piece: [u8], state: R.State, from: Int, at: Int) -
     :damage(problem) => Stop { state: step.state, from, to: at, problem }
   }
 }
+
+pub spec data Record { text: List<u8>, key: List<u8>? }
+
+// An export's whole records, as far as the damage if it has any.
+pub spec data Found { records: List<Record> = [], problem: Problem? = none }
+
+pub spec fn Found.after(self, record: Record) -> Found {
+  Found { ..self, records: [record] + @records }
+}
+
+// Reads a whole export from `at` on, where `text` is the record that has begun.
+pub spec fn find<R: Rules>(input: [u8], at: Int, state: R.State, text: [u8]) -> Found {
+  decreases (input.size - at, text.size)
+
+  byte = input.get(at) else return find_at_end<R>(state, text)
+  step = R.step(state, byte)
+  key = R.key_in(step.state)
+  match step.role {
+    :text => find<R>(input, at + 1, step.state, text + [byte])
+    :last_text => find<R>(input, at + 1, step.state, []).after(Record { text: text + [byte], key })
+    :after_text if not text.is_empty() =>
+      find<R>(input, at, step.state, []).after(Record { text, key })
+    :damage(problem) => Found { problem }
+    else => find<R>(input, at + 1, step.state, [])
+  }
+}
+
+pub spec fn find_at_end<R: Rules>(state: R.State, text: [u8]) -> Found {
+  step = R.step_at_end(state)
+  match step.role {
+    :after_text => Found { records: [Record { text, key: R.key_in(step.state) }] }
+    :damage(problem) => Found { problem }
+    else => Found {}
+  }
+}
+
+// A scan leaves a record unfinished with all of its text, or else is between records.
+pub proof fn scan_keeps_text<R: Rules>(
+  piece: [u8],
+  state: R.State,
+  earlier: Int,
+  from: Int,
+  at: Int,
+) {
+  spec stop = stop_in<R>(piece, state, from, at)
+  spec size = earlier + stop.to - stop.from
+  spec after = R.progress(stop.state)
+
+  require 0 <= from <= at <= piece.size, earlier >= 0
+  require suits(R.progress(state), earlier + at - from)
+  decreases piece.size - at
+
+  claim 0 <= stop.from <= stop.to <= piece.size
+  claim if stop.problem is none {
+    match stop.outcome {
+      :unfinished => suits(after, size)
+      :record => after == :outside and size > 0
+      :blank => after == :outside and R.progress(state) != :inside
+      :no_more_records => after == :closed and size == 0 and R.progress(state) != :inside
+    }
+  }
+
+  claim if stop.problem is none and R.progress(state) == :closed {
+    stop.outcome is :unfinished and after == :closed
+  }
+
+  claim if stop.problem is none and R.progress(state) == :inside and stop.outcome is :unfinished {
+    after == :inside
+  }
+
+  if at < piece.size {
+    step = R.step(state, piece[at])
+    if step.role is :padding {
+      scan_keeps_text<R>(piece, step.state, earlier, at + 1, at + 1)
+    }
+
+    if step.role is :text { scan_keeps_text<R>(piece, step.state, earlier, from, at + 1) }
+  }
+}
+
+// What is left to find after a scan that stopped with that much of a record, counting that record.
+pub spec fn find_after<R: Rules>(
+  input: [u8],
+  offset: Int,
+  stop: Stop<R.State>,
+  text: [u8],
+) -> Found {
+  if stop.problem is not none { return Found { problem: stop.problem } }
+  rest = find<R>(
+    input,
+    offset + stop.to,
+    stop.state,
+    if stop.outcome is :unfinished { text } else { [] },
+  )
+  if stop.outcome is :record {
+    rest.after(Record { text, key: R.key_in(stop.state) })
+  } else {
+    rest
+  }
+}
+
+// Wherever a piece of the input ends, scanning it leaves the same records to be found.
+pub proof fn cut_is_ignored<R: Rules>(
+  input: [u8],
+  offset: Int,
+  piece: [u8],
+  state: R.State,
+  earlier: [u8],
+  from: Int,
+  at: Int,
+) {
+  spec stop = stop_in<R>(piece, state, from, at)
+
+  require 0 <= offset
+    and offset + piece.size <= input.size
+    and input[offset..offset + piece.size] == piece
+  require 0 <= from <= at <= piece.size, suits(R.progress(state), earlier.size + at - from)
+  decreases piece.size - at
+
+  claim 0 <= stop.from <= stop.to <= piece.size
+    and find<R>(input, offset + at, state, earlier + piece[from..at])
+      == find_after<R>(input, offset, stop, earlier + piece[stop.from..stop.to])
+
+  if at < piece.size {
+    step = R.step(state, piece[at])
+    prove input[offset + at] == piece[at]
+    prove earlier + piece[from..at] + [piece[at]] == earlier + piece[from..at + 1]
+    if step.role is :padding {
+      cut_is_ignored<R>(input, offset, piece, step.state, earlier, at + 1, at + 1)
+    }
+
+    if step.role is :text {
+      cut_is_ignored<R>(input, offset, piece, step.state, earlier, from, at + 1)
+    }
+  }
+}
+
+pub proof fn none_follow_close<R: Rules>(input: [u8], at: Int, state: R.State) {
+  require R.progress(state) == :closed
+  decreases input.size - at
+  claim find<R>(input, at, state, []).records == []
+
+  if input.get(at) is some(byte) and R.step(state, byte).role is :padding {
+    none_follow_close<R>(input, at + 1, R.step(state, byte).state)
+  }
+}

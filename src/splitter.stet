@@ -12,6 +12,7 @@ pub type Splitter {
   packer: Packer,
   expects_keys: Bool,  // --key was given, and every record so far has had it.
 }
+  claim @packer.room() >= 1
 
 pub fn Splitter.new(
   take output: Output,
@@ -19,10 +20,14 @@ pub fn Splitter.new(
   limit: Size,
   expects_keys: Bool,
 ) -> Splitter {
+  proved require frame.room(limit) >= 1
+
   Splitter { output, packer: Packer.new(frame, limit), expects_keys }
 }
 
 pub fn Splitter.split<S: Scanner>(edit self, edit export: Export<S>) {
+  proved require export.is_between_records()
+
   // A pipe can't be read again, so the records that arrived whole are saved whatever follows them.
   @add_records(edit export) catch InputError(e) {
     @save_last_part()
@@ -35,7 +40,12 @@ pub fn Splitter.split<S: Scanner>(edit self, edit export: Export<S>) {
 }
 
 fn Splitter.add_records<S: Scanner>(edit self, edit export: Export<S>) {
+  proved require export.is_between_records()
+  claim if succeeds { export.has_ended() }
+
   loop {
+    invariant export.is_between_records()
+
     match export.next(@packer.room()) {
       :fits => {
         key = export.scanner.key()
@@ -62,11 +72,20 @@ fn Splitter.warn_of_missing_key(edit self) {
 fn Splitter.set_aside<S: Scanner>(edit self, edit export: Export<S>) {
   // What has been read of the record is already too large for a part by itself.
   proved require not @packer.fits([export.record])
+  proved require export.has_record()
+  claim if succeeds { export.is_between_records() }
 
   {
     var draft = @output.start_draft()
     draft.add(@packer.frame.opening)
-    export.pass_on(piece => draft.add(piece))
+    draft.add(export.record)
+    while export.is_mid_record {
+      invariant export.has_record()
+
+      export.next_piece()
+      draft.add(export.record)
+    }
+
     draft.add(@packer.frame.closing)
     @output.set_aside(@record_count + 1, draft)
   } catch io.Error { reason: :canceled, .. } {
