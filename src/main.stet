@@ -14,8 +14,8 @@ import ./scanning { Scanner }
 import ./splitter { Splitter }
 
 // No part that is saved is larger than --limit.
-claim before Output.save_part(_, bytes) {
-  any cli.read<Options>(_, _, _, _, _) returned options { bytes.size <= options.limit.bytes }
+claim before Output.save_part(_, part) {
+  any cli.read<Options>(_, _, _, _, _) returned options { part.bytes.size <= options.limit.bytes }
 }
 
 // No file is overwritten. Each of these calls creates only a name that is free, except for the two

@@ -4,18 +4,26 @@ import io
 import system
 import tasks
 import ./draft { Draft }
+import ./packer { Part }
 
 const part_prefix = "part-"
 const set_aside_folder = "set-aside"
 const number_width = 6
 
+// A file in set-aside/, with the record's position in the export.
+pub spec data AsideFile { number: Int, bytes: List<u8> }
+
+// `parts` and `aside_files` exist only for the claims, and list what has been saved.
 pub type Output {
   folder: Path,
   extension: Text,
   _lock: io.Lock,
   pub readonly part_count: Size = 0,
   pub readonly set_aside_count: Size = 0,
+  pub readonly parts: ProofOnly<List<Part>> = proof_only([]),
+  pub readonly aside_files: ProofOnly<List<AsideFile>> = proof_only([]),
 }
+  claim @part_count == @parts.size and @set_aside_count == @aside_files.size
 
 pub type BadFolder = in_use | has_old_output | unusable(io.Error)
 
@@ -30,6 +38,8 @@ pub BadFolder is Shown {
 }
 
 pub fn Output.open(folder: Path, extension: Str) -> Output {
+  claim if succeeds { result.parts == [] and result.aside_files == [] }
+
   lock = reserve(folder) catch io.Error(e) {
     // A disk that is full or failing says nothing about the choice of folder.
     if e.reason is :full | :other | :canceled { fail e }
@@ -61,18 +71,22 @@ fn has_output(folder: Path) -> Bool {
   names.has(set_aside_folder) and not io.list_names("{folder}/{set_aside_folder}").is_empty()
 }
 
-pub fn Output.save_part(edit self, bytes: [u8]) {
-  claim before announce(announced) { io.save_new(announced, bytes, _) returned _ }
-  claim if succeeds { announce returned _ }
+pub fn Output.save_part(edit self, part: Part) {
+  claim before announce(announced) { io.save_new(announced, part.bytes, _) returned _ }
+  claim io.save_new.calls.size <= 1
+  claim if succeeds { announce returned _ and @parts == old @parts + [part] }
+  claim @aside_files == old @aside_files
 
   path: Path = "{@folder}/{part_prefix}{(@part_count + 1).zero_pad(number_width)}.{@extension}"
 
   // A signal mustn't stop this, since the part's records can't be read again.
   tasks.uncanceled(forever, () => {
-    io.save_new(path, bytes)
-    @part_count += 1
+    io.save_new(path, part.bytes)
     announce(path)
   })
+
+  @part_count += 1
+  @parts = proof_only(@parts + [part])
 }
 
 fn announce(part: Path) {
@@ -83,10 +97,19 @@ fn announce(part: Path) {
 pub fn Output.start_draft(self) -> Draft { Draft.create(@folder) }
 
 pub fn Output.set_aside(edit self, record_number: Int, take draft: Draft) {
+  spec file = AsideFile { number: record_number, bytes: (old draft).contents }
+  claim if succeeds {
+    Draft.save_new returned _ and @aside_files == old @aside_files + [file]
+  }
+
+  claim if fails { @aside_files == old @aside_files }
+  claim @parts == old @parts
+
   folder: Path = "{@folder}/{set_aside_folder}"
   path: Path = "{folder}/record-{record_number.zero_pad(number_width)}.{@extension}"
   if @set_aside_count == 0 { io.make_folders(folder) }
   draft.save_new(path)
   @set_aside_count += 1
+  @aside_files = proof_only(@aside_files + [file])
   Log.line("safesplit: record {record_number} is too large for any part, so it's in {path}")
 }

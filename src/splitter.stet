@@ -2,17 +2,74 @@
 import io
 import ./export { Export, InputError }
 import ./frame { Frame }
-import ./output { Output }
-import ./packer { Packer }
+import ./output { AsideFile, Output }
+import ./packer { Packer, Part }
+import ./rules { Found, Record }
 import ./scanning { Scanner }
 
 pub type Splitter {
   pub readonly output: Output,
   pub readonly record_count: Size = 0,  // How many are in a part, held for one or set aside.
+  pub readonly records: ProofOnly<List<Record>> = proof_only([]),  // Those records.
   packer: Packer,
   expects_keys: Bool,  // --key was given, and every record so far has had it.
 }
-  claim @packer.room() >= 1
+  claim @packer.room() >= 1 and @record_count == @records.size
+
+// The records that belong in the parts.
+spec fn kept(records: [Record], room: Int) -> [List<u8>] {
+  records.filter(record => record.text.size <= room).map(record => record.text)
+}
+
+// The files that belong in set-aside/.
+spec fn aside_files(records: [Record], frame: Frame, room: Int) -> [AsideFile] {
+  last = records.last() else return []
+  file = AsideFile { number: records.size, bytes: frame.file([last.text]) }
+  aside_files(records[..records.size - 1], frame, room)
+    + if last.text.size > room { [file] } else { [] }
+}
+
+// The last record, and those just before it that have its key.
+spec fn last_group(records: [Record]) -> [Record] {
+  last = records.last() else return []
+  earlier = records[..records.size - 1]
+  if last.key is not none and last.key == last_key(earlier) {
+    last_group(earlier) + [last]
+  } else {
+    [last]
+  }
+}
+
+spec fn last_key(records: [Record]) -> List<u8>? {
+  if records.last() is some(last) { last.key } else { none }
+}
+
+// Each record is in just one place, and in order: a saved part, the open part or set-aside/.
+spec fn Splitter.accounts_for(self, records: [Record]) -> Bool {
+  @output.parts.flat_map(part => part.records) + @packer.held() == kept(records, @packer.room())
+    and @output.aside_files == aside_files(records, @packer.frame, @packer.room())
+    and every part in @output.parts { @packer.is_valid(part) }
+}
+
+// What the packer keeps together is the group that the export's keys make.
+spec fn Splitter.has_group_of(self, records: [Record]) -> Bool {
+  @packer.key == last_key(records) and @packer.group == kept(last_group(records), @packer.room())
+}
+
+pub spec fn Splitter.is_ready(self) -> Bool { @accounts_for(@records) and @has_group_of(@records) }
+
+pub spec fn Splitter.has_saved_all(self) -> Bool {
+  @accounts_for(@records) and @packer.held() == []
+}
+
+// What the whole export holds, given what is left of it.
+spec fn Splitter.with_rest(self, rest: Found) -> Found {
+  Found { ..rest, records: @records + rest.records }
+}
+
+spec fn Splitter.has_settings_of(self, other: Splitter) -> Bool {
+  @packer.frame == other.packer.frame and @packer.limit == other.packer.limit
+}
 
 pub fn Splitter.new(
   take output: Output,
@@ -20,13 +77,26 @@ pub fn Splitter.new(
   limit: Size,
   expects_keys: Bool,
 ) -> Splitter {
-  proved require frame.room(limit) >= 1
+  proved require frame.room(limit) >= 1 and output.parts == [] and output.aside_files == []
+  claim result.is_ready() and result.records == []
 
   Splitter { output, packer: Packer.new(frame, limit), expects_keys }
 }
 
 pub fn Splitter.split<S: Scanner>(edit self, edit export: Export<S>) {
-  proved require export.is_between_records()
+  proved require export.is_between_records() and @is_ready() and @records == []
+  claim if succeeds or fails InputError(_) { @has_saved_all() }
+
+  // Those are all of the export's records, or all that come before its damage.
+  claim every contents: List<u8> {
+    if io.holds(export.name(), contents) {
+      spec found = (old export).remaining(contents)
+      (if succeeds { found == Found { records: @records } })
+        and (if fails InputError(:damaged(problem, _)) {
+          found == Found { records: @records, problem }
+        })
+    }
+  }
 
   // A pipe can't be read again, so the records that arrived whole are saved whatever follows them.
   @add_records(edit export) catch InputError(e) {
@@ -40,23 +110,60 @@ pub fn Splitter.split<S: Scanner>(edit self, edit export: Export<S>) {
 }
 
 fn Splitter.add_records<S: Scanner>(edit self, edit export: Export<S>) {
-  proved require export.is_between_records()
+  proved require export.is_between_records() and @is_ready() and @records == []
+  claim @has_settings_of(old self) and export.name() == old export.name()
   claim if succeeds { export.has_ended() }
+  claim if succeeds or fails InputError(_) { @accounts_for(@records) }
+  claim every contents: List<u8> {
+    if io.holds(export.name(), contents) {
+      spec found = (old export).remaining(contents)
+      (if succeeds { found == @with_rest(export.remaining(contents)) })
+        and (if fails InputError(:damaged(problem, _)) {
+          found == Found { records: @records, problem }
+        })
+    }
+  }
 
   loop {
-    invariant export.is_between_records()
+    invariant @has_settings_of(old self) and export.name() == old export.name()
+    invariant export.is_between_records() and @is_ready()
+    invariant every contents: List<u8> {
+      if io.holds(export.name(), contents) {
+        (old export).remaining(contents) == @with_rest(export.remaining(contents))
+      }
+    }
 
     match export.next(@packer.room()) {
-      :fits => {
-        key = export.scanner.key()
-        if key is none { @warn_of_missing_key() }
-        for part in @packer.add(export.record, key) { @output.save_part(part.bytes) }
-      }
+      :fits => @pack(export.record, export.scanner.key())
       :too_large => @set_aside(edit export)
       :end => return
     }
 
     @record_count += 1
+    @records = proof_only(@records + [export.latest()])
+  }
+}
+
+fn Splitter.pack(edit self, text: [u8], key: [u8]?) {
+  spec records = old @records + [Record { text, key }]
+  proved require @is_ready() and text.size <= @packer.room()
+  claim @has_settings_of(old self) and @records == old @records
+  claim if succeeds { @accounts_for(records) and @has_group_of(records) }
+
+  if key is none { @warn_of_missing_key() }
+  save_parts(edit @output, @packer.add(text, key))
+}
+
+fn save_parts(edit output: Output, parts: [Part]) {
+  claim if succeeds {
+    output.parts == old output.parts + parts and output.aside_files == old output.aside_files
+  }
+
+  for at, part in parts {
+    invariant output.parts == old output.parts + parts[..at]
+      and output.aside_files == old output.aside_files
+
+    output.save_part(part)
   }
 }
 
@@ -72,15 +179,37 @@ fn Splitter.warn_of_missing_key(edit self) {
 fn Splitter.set_aside<S: Scanner>(edit self, edit export: Export<S>) {
   // What has been read of the record is already too large for a part by itself.
   proved require not @packer.fits([export.record])
-  proved require export.has_record()
-  claim if succeeds { export.is_between_records() }
+  proved require export.has_record() and export.text() == export.record and @is_ready()
+  claim @has_settings_of(old self)
+    and @records == old @records
+    and export.name() == old export.name()
+  claim if succeeds {
+    spec records = @records + [export.latest()]
+    export.is_between_records() and @accounts_for(records) and @has_group_of(records)
+  }
+
+  claim if fails InputError(_) { @accounts_for(@records) }
+  claim every contents: List<u8> {
+    if io.holds(export.name(), contents) {
+      spec found = (old export).remaining_from_latest(contents)
+      (if succeeds { found == export.remaining_from_latest(contents) })
+        and (if fails InputError(:damaged(problem, _)) { found == Found { problem } })
+    }
+  }
 
   {
     var draft = @output.start_draft()
     draft.add(@packer.frame.opening)
     draft.add(export.record)
     while export.is_mid_record {
-      invariant export.has_record()
+      invariant export.has_record() and export.name() == old export.name()
+      invariant draft.contents == @packer.frame.opening + export.text()
+      invariant export.text().size > @packer.room()
+      invariant every contents: List<u8> {
+        if io.holds(export.name(), contents) {
+          export.remaining_from_latest(contents) == (old export).remaining_from_latest(contents)
+        }
+      }
 
       export.next_piece()
       draft.add(export.record)
@@ -96,5 +225,9 @@ fn Splitter.set_aside<S: Scanner>(edit self, edit export: Export<S>) {
 }
 
 fn Splitter.save_last_part(edit self) {
-  if @packer.finish() is some(part) { @output.save_part(part.bytes) }
+  proved require @accounts_for(@records)
+  claim @has_settings_of(old self) and @records == old @records
+  claim if succeeds { @has_saved_all() }
+
+  if @packer.finish() is some(part) { @output.save_part(part) }
 }
