@@ -31,8 +31,15 @@ claim never uses files except [
   draft.discard,
 ]
 
-// Parts are saved in no other way.
+// Parts and set-aside records are saved and announced in no other way than the splitter's.
 claim never uses io.save_new except [Output.save_part]
+claim never uses io.rename_new except [Output.set_aside]
+claim never uses Stdout except [Output.save_part, cli.read, cli.report]
+claim never uses Output.save_part except [Splitter.split]
+claim never uses Output.set_aside except [Splitter.split]
+
+// Nothing else takes records from the export.
+claim never uses Export.next except [read_header, Splitter.split]
 
 // How long the open part may take to be saved and announced after a signal.
 const grace_period = 30s
@@ -140,7 +147,24 @@ fn run(options: Options) -> Exit {
   }
 }
 
+// The splitter read the export to its end, and saved every record.
+spec fn has_split_all(is_any_set_aside: Bool) -> Bool {
+  any Splitter.split(splitter, _) returned _ {
+    (splitter.output.set_aside_count > 0) == is_any_set_aside
+  }
+}
+
 fn main() -> u8 {
+  // A run never looks like a success if it left records out. If the options are refused,
+  // `cli.report` chooses the code.
+  claim if result == 0 {
+    has_split_all(is_any_set_aside: false) or cli.read<Options> failed _
+  }
+
+  claim if result == 1 {
+    has_split_all(is_any_set_aside: true) or cli.read<Options> failed _
+  }
+
   options = cli.read<Options>("safesplit") catch e { return cli.report(e) }
 
   // An endless export ends by a signal, and the records that were held still get their part.
