@@ -159,7 +159,6 @@ proof fn passes_run(piece: [u8], row: Row, at: Int, to: Int) {
 
   if at + 1 < to {
     passes_run(piece, row, at, to - 1)
-    prove piece[at..to] == piece[at..to - 1] + [piece[to - 1]]
     prove identical(
       row.with_text(piece[at..to - 1]).with_text([piece[to - 1]]),
       row.with_text(piece[at..to]),

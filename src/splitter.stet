@@ -159,12 +159,7 @@ fn save_parts(edit output: Output, parts: [Part]) {
     output.parts == old output.parts + parts and output.aside_files == old output.aside_files
   }
 
-  for at, part in parts {
-    invariant output.parts == old output.parts + parts[..at]
-      and output.aside_files == old output.aside_files
-
-    output.save_part(part)
-  }
+  for part in parts { output.save_part(part) }
 }
 
 // JSON has no header to check --key against, so a misspelled one would silently divide every group.
