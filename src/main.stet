@@ -4,7 +4,7 @@ import io
 import sockets
 import system
 import ./csv_scanner { CsvScanner }
-import ./draft { Draft }
+import ./draft
 import ./export { Export, InputError }
 import ./frame { Frame }
 import ./json_scanner { JsonScanner }
@@ -18,8 +18,8 @@ claim before Output.save_part(_, part) {
   any cli.read<Options>(_, _, _, _, _) returned options { part.bytes.size <= options.limit.bytes }
 }
 
-// No file is overwritten. Each of these calls creates only a name that is free, except for the two
-// that add to a draft and remove it.
+// No file is overwritten. These calls create only a name that is free, and a file can be added to
+// only if it was created.
 claim never uses files except [
   files.read,
   io.make_folders,
@@ -27,12 +27,16 @@ claim never uses files except [
   io.save_new,
   io.create_new,
   io.rename_new,
-  Draft.add,
-  draft.discard,
+  io.File.add,
+  io.remove,
 ]
+
+// Nothing is removed, except by the cleanup of a draft.
+claim never uses io.remove except [draft.discard]
 
 // Parts and set-aside records are saved and announced in no other way than the splitter's.
 claim never uses io.save_new except [Output.save_part]
+claim never uses io.File.add except [draft.Draft.add]
 claim never uses io.rename_new except [Output.set_aside]
 claim never uses Stdout except [Output.save_part, cli.read, cli.report]
 claim never uses Output.save_part except [Splitter.split]

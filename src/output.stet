@@ -99,7 +99,8 @@ pub fn Output.start_draft(self) -> Draft { Draft.create(@folder) }
 pub fn Output.set_aside(edit self, record_number: Int, take draft: Draft) {
   spec file = AsideFile { number: record_number, bytes: (old draft).contents }
   claim if succeeds {
-    Draft.save_new returned _ and @aside_files == old @aside_files + [file]
+    @aside_files == old @aside_files + [file]
+      and any Draft.save_new(saved, _) returned _ { saved.contents == file.bytes }
   }
 
   claim if fails { @aside_files == old @aside_files }
