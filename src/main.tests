@@ -284,6 +284,16 @@ test "a file that appears during a run is kept, and the run fails" with scenario
   })
 }
 
+test "the records before one that can't be set aside still get their part" with scenarios {
+  with_tool(() => {
+    main_host().edit_disk(disk => { disk.free_bytes = 10_000 })
+    result = split_rows("-l 99", "k\n1\n2\n{"x".repeat(20_000)}\n3\n")
+    expect result.exit_code == 4 and parts(result.stdout) == ["k\n1\n2\n"]
+    expect files_in("o").keys() == ["o/part-000001.csv"]
+    expect result.stderr.ends_with("stopped early, after 2 records in 1 part, 0 set aside\n")
+  })
+}
+
 test "a run that is killed in a large record doesn't keep the next out of its folder"
     with scenarios {
   with_tool(() => {
