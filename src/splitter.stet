@@ -85,7 +85,9 @@ pub fn Splitter.new(
 
 pub fn Splitter.split<S: Scanner>(edit self, edit export: Export<S>) {
   proved require export.is_between_records() and @is_ready() and @records == []
-  claim if succeeds or fails InputError(_) { @has_saved_all() }
+
+  // Whatever stops the run, the records so far are saved, unless it's a part that can't be.
+  claim @has_saved_all() or (fails and Output.save_part failed _)
 
   // Those are all of the export's records, or all that come before its damage.
   claim every contents: List<u8> {
