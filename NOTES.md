@@ -34,6 +34,8 @@ Parts
   record is read. If a full or failing disk is the cause, the exit code is 4.
 - A file that takes the name of a part or a set-aside record during the run is kept, and the run
   stops with exit code 4.
+- If a record can't be set aside, the ones before it still get their part. If a part can't be
+  saved, nothing more is. Either way, the last message counts what was saved.
 - A run that is killed may leave a hidden, unfinished file in the folder. Later runs ignore it.
 - Numbers in file names have six digits, and more after 999,999.
 

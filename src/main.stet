@@ -9,7 +9,7 @@ import ./export { Export, InputError }
 import ./frame { Frame }
 import ./json_scanner { JsonScanner }
 import ./options { Options }
-import ./output { BadFolder, Output }
+import ./output { BadFolder, LostPart, Output }
 import ./scanning { Scanner }
 import ./splitter { Splitter }
 
@@ -62,6 +62,10 @@ type Refusal { message: LogLine }
 fn report(exit: Exit, message: LogLine) -> Exit {
   Log.line("safesplit: {message}")
   exit
+}
+
+fn report_failed_write(cause: io.Error) -> Exit {
+  report(:bad_output, "can't write {cause}, so the output is incomplete")
 }
 
 fn split_export(options: Options) -> Exit {
@@ -125,19 +129,24 @@ fn split<S: Scanner>(edit records: Export<S>, take frame: Frame, options: Option
   output = Output.open(options.out.path(), extension: options.format.name)
   var splitter =
     Splitter.new(output, frame, options.limit.bytes, expects_keys: options.key is not none)
-  splitter.split(edit records) catch InputError(e) {
-    _ = report(:bad_input, "{e}")
-    return report(:bad_input, "stopped early, after {summary(splitter)}")
+  splitter.split(edit records) catch e {
+    exit = match e {
+      InputError(cause) => report(:bad_input, "{cause}")
+      LostPart(lost) => report_failed_write(lost.cause)
+      io.Error(cause) => report_failed_write(cause)
+    }
+
+    return report(exit, "stopped early, after {summary(splitter.output)}")
   }
 
-  report(if splitter.output.set_aside_count > 0 { :set_aside } else { :success }, summary(splitter))
+  exit: Exit = if splitter.output.set_aside_count > 0 { :set_aside } else { :success }
+  report(exit, summary(splitter.output))
 }
 
-fn summary(splitter: Splitter) -> LogLine {
-  aside = splitter.output.set_aside_count
-  records = system.unquoted_line((splitter.record_count - aside).with_noun("record", "records"))
-  parts = system.unquoted_line(splitter.output.part_count.with_noun("part", "parts"))
-  "{records} in {parts}, {aside} set aside"
+fn summary(output: Output) -> LogLine {
+  records = system.unquoted_line(output.records_in_parts.with_noun("record", "records"))
+  parts = system.unquoted_line(output.part_count.with_noun("part", "parts"))
+  "{records} in {parts}, {output.set_aside_count} set aside"
 }
 
 fn run(options: Options) -> Exit {
@@ -146,7 +155,7 @@ fn run(options: Options) -> Exit {
       Refusal(refusal) => report(:refused, refusal.message)
       BadFolder(reason) => report(:refused, "{reason}")
       InputError(cause) => report(:bad_input, "{cause}")
-      io.Error(cause) => report(:bad_output, "can't write {cause}, so the output is incomplete")
+      io.Error(cause) => report_failed_write(cause)
     }
   }
 }

@@ -284,6 +284,20 @@ test "a file that appears during a run is kept, and the run fails" with scenario
   })
 }
 
+test "no part follows one that can't be saved, and the summary counts only what was"
+    with scenarios {
+  with_tool(() => {
+    process = start_command("-f csv -o o -l 6")
+    process.type_text("k\n1\n")
+    wait(1s)
+    write_file("o/part-000002.csv", "mine")
+    process.type_text("2\n3\n4\n5\n")
+    expect process.wait_for_exit(1s) == 4 and parts(process.stdout()) == ["k\n1\n2\n"]
+    expect read_file("o/part-000003.csv") is none
+    expect process.stderr().ends_with("stopped early, after 2 records in 1 part, 0 set aside\n")
+  })
+}
+
 test "the records before one that can't be set aside still get their part" with scenarios {
   with_tool(() => {
     main_host().edit_disk(disk => { disk.free_bytes = 10_000 })
@@ -353,7 +367,9 @@ test "a full disk fails the run, and no part is announced" with scenarios {
     main_host().edit_disk(disk => { disk.free_bytes = 0 })
     result = split_rows("-l {each(12, 23)}", orders)
     expect result.exit_code == 4 and result.stdout == ""
-    expect result.stderr.ends_with("so the output is incomplete\n")
+    expect result.stderr.lines() is [problem, summary]
+      and problem.ends_with("so the output is incomplete")
+      and summary == "safesplit: stopped early, after 0 records in 0 parts, 0 set aside"
   })
 }
 

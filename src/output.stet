@@ -19,11 +19,15 @@ pub type Output {
   extension: Text,
   _lock: io.Lock,
   pub readonly part_count: Size = 0,
+  pub readonly records_in_parts: Size = 0,
   pub readonly set_aside_count: Size = 0,
   pub readonly parts: ProofOnly<List<Part>> = proof_only([]),
   pub readonly aside_files: ProofOnly<List<AsideFile>> = proof_only([]),
 }
   claim @part_count == @parts.size and @set_aside_count == @aside_files.size
+
+// The run can't go on to a later part, which would hide the gap.
+pub data LostPart { cause: io.Error }
 
 pub type BadFolder = in_use | has_old_output | unusable(io.Error)
 
@@ -83,9 +87,12 @@ pub fn Output.save_part(edit self, part: Part) {
   tasks.uncanceled(forever, () => {
     io.save_new(path, part.bytes)
     announce(path)
-  })
+  }) catch cause {
+    fail LostPart { cause }
+  }
 
   @part_count += 1
+  @records_in_parts += part.record_count
   @parts = proof_only(@parts + [part])
 }
 

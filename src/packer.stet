@@ -7,7 +7,7 @@ import ./batch { Batch }
 import ./frame { Frame }
 
 // A finished file. `records` exists only for the claims, and says what the file holds.
-pub data Part { bytes: List<u8>, records: ProofOnly<List<List<u8>>> }
+pub data Part { bytes: List<u8>, record_count: Size, records: ProofOnly<List<List<u8>>> }
 
 pub type Packer {
   pub readonly frame: Frame,
@@ -113,7 +113,8 @@ fn size_before(waiting: Batch) -> Int {
 }
 
 fn take_part(frame: Frame, edit full: Batch) -> Part {
-  part = Part { bytes: concat([frame.opening, full.bytes, frame.closing]), records: full.records }
+  bytes = concat([frame.opening, full.bytes, frame.closing])
+  part = Part { bytes, record_count: full.count, records: full.records }
   full.clear()
   part
 }

@@ -2,14 +2,14 @@
 import io
 import ./export { Export, InputError }
 import ./frame { Frame }
-import ./output { AsideFile, Output }
+import ./output { AsideFile, LostPart, Output }
 import ./packer { Packer, Part }
 import ./rules { Found, Record }
 import ./scanning { Scanner }
 
 pub type Splitter {
   pub readonly output: Output,
-  pub readonly record_count: Size = 0,  // How many are in a part, held for one or set aside.
+  record_count: Size = 0,  // How many are in a part, held for one or set aside.
   pub readonly records: ProofOnly<List<Record>> = proof_only([]),  // Those records.
   packer: Packer,
   expects_keys: Bool,  // --key was given, and every record so far has had it.
@@ -101,8 +101,8 @@ pub fn Splitter.split<S: Scanner>(edit self, edit export: Export<S>) {
   }
 
   // A pipe can't be read again, so the records that arrived whole are saved whatever follows them.
-  @add_records(edit export) catch InputError(e) {
-    @save_last_part()
+  @add_records(edit export) catch e {
+    if e is not LostPart(_) { @save_last_part() }
     fail e
   }
 
@@ -115,7 +115,7 @@ fn Splitter.add_records<S: Scanner>(edit self, edit export: Export<S>) {
   proved require export.is_between_records() and @is_ready() and @records == []
   claim @has_settings_of(old self) and export.name() == old export.name()
   claim if succeeds { export.has_ended() }
-  claim if succeeds or fails InputError(_) { @accounts_for(@records) }
+  claim if fails LostPart(_) { Output.save_part failed _ } else { @accounts_for(@records) }
   claim every contents: List<u8> {
     if io.holds(export.name(), contents) {
       spec found = (old export).remaining(contents)
@@ -185,7 +185,7 @@ fn Splitter.set_aside<S: Scanner>(edit self, edit export: Export<S>) {
     export.is_between_records() and @accounts_for(records) and @has_group_of(records)
   }
 
-  claim if fails InputError(_) { @accounts_for(@records) }
+  claim if fails { @accounts_for(@records) }
   claim every contents: List<u8> {
     if io.holds(export.name(), contents) {
       spec found = (old export).remaining_from_latest(contents)
