@@ -362,6 +362,22 @@ test "a reader that goes away stops the run" with scenarios {
   })
 }
 
+test "the open part is saved and named even if the reader has gone" with scenarios {
+  with_tool(() => {
+    process = start_command("-f csv -l 8 -k k -o o")
+    process.type_text("k\n1\n2\n2\n")
+    process.close_output()
+    process.type_text("2\n")
+    expect process.wait_for_exit(1s) == 4 and read_file("o/part-000002.csv") == "k\n2\n2\n2\n"
+    expect process.stderr().lines() == [
+      "safesplit: o/part-000001.csv was saved, but not announced",
+      "safesplit: o/part-000002.csv was saved, but not announced",
+      "safesplit: can't write \"standard output\": it's closed, so the output is incomplete",
+      "safesplit: stopped early, after 4 records in 2 parts, 0 set aside",
+    ]
+  })
+}
+
 test "a full disk fails the run, and no part is announced" with scenarios {
   with_tool(() => {
     main_host().edit_disk(disk => { disk.free_bytes = 0 })

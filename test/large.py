@@ -1,5 +1,6 @@
 #!/usr/bin/env python3
 """Pipes large exports through $PROGRAM, and checks the rules with Python's own readers."""
+import contextlib
 import csv
 import io
 import itertools
@@ -8,6 +9,7 @@ import os
 import random
 import signal
 import subprocess
+import time
 from pathlib import Path
 
 PROGRAM = os.environ["PROGRAM"]
@@ -86,8 +88,40 @@ def check_open_pipe():
         assert Path("live/part-000002.json").read_text() == "[3]"
 
 
+def full_pipe():
+    reader, writer = os.pipe()
+    os.set_blocking(writer, False)
+    with contextlib.suppress(BlockingIOError):
+        while True:
+            os.write(writer, b"\n")
+    os.set_blocking(writer, True)
+    return open(reader, "rb"), open(writer, "wb")
+
+
+def check_signal_behind_slow_uploader(out, does_uploader_die):
+    """Ctrl-C ends the uploader too, but a signal for this process alone doesn't."""
+    uploader, stdout = full_pipe()
+    command = [PROGRAM, "-f", "json", "-l", "5", "-o", out]
+    pipes = {"stdin": subprocess.PIPE, "stdout": stdout, "stderr": subprocess.PIPE}
+    with uploader, stdout, subprocess.Popen(command, **pipes) as run:
+        run.stdin.write(b"[1,2,3,4")
+        run.stdin.flush()
+        while not Path(out, "part-000001.json").exists():
+            time.sleep(0.01)
+        run.send_signal(signal.SIGTERM)
+        if does_uploader_die:
+            uploader.close()
+        messages = run.stderr.read().decode()
+        assert Path(out, "part-000002.json").read_text() == "[3]"
+        for number in 1, 2:
+            assert f"{out}/part-{number:06}.json was saved, but not announced" in messages
+        assert run.wait() == -signal.SIGTERM
+
+
 signal.alarm(300)  # A part that is never announced would otherwise hang this script.
 records = make_records()
 check_rules("csv", write_csv, read_csv, records)
 check_rules("json", write_json, json.loads, records)
 check_open_pipe()
+check_signal_behind_slow_uploader("dead", does_uploader_die=True)
+check_signal_behind_slow_uploader("slow", does_uploader_die=False)
