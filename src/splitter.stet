@@ -87,7 +87,7 @@ pub fn Splitter.split<S: Scanner>(edit self, edit export: Export<S>) {
   proved require export.is_between_records() and @is_ready() and @records == []
 
   // Whatever stops the run, the records so far are saved, unless it's a part that can't be.
-  claim @has_saved_all() or (fails and Output.save_part failed _)
+  claim @has_saved_all() or (fails and io.save_new failed _)
 
   // Those are all of the export's records, or all that come before its damage.
   claim every contents: List<u8> {
@@ -115,7 +115,7 @@ fn Splitter.add_records<S: Scanner>(edit self, edit export: Export<S>) {
   proved require export.is_between_records() and @is_ready() and @records == []
   claim @has_settings_of(old self) and export.name() == old export.name()
   claim if succeeds { export.has_ended() }
-  claim if fails LostPart(_) { Output.save_part failed _ } else { @accounts_for(@records) }
+  claim if fails LostPart(_) { io.save_new failed _ } else { @accounts_for(@records) }
   claim every contents: List<u8> {
     if io.holds(export.name(), contents) {
       spec found = (old export).remaining(contents)
