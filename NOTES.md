@@ -36,6 +36,8 @@ Parts
   stops with exit code 4.
 - If a record can't be set aside, the ones before it still get their part. If a part can't be
   saved, nothing more is. Either way, the last message counts what was saved.
+- If standard output fails, or stays full for five seconds after a signal, the run saves the records
+  that it holds and stops. Standard error names each part that was saved but not announced.
 - A run that is killed may leave a hidden, unfinished file in the folder. Later runs ignore it.
 - Numbers in file names have six digits, and more after 999,999.
 

@@ -358,7 +358,8 @@ test "a reader that goes away stops the run" with scenarios {
   with_tool(() => {
     process = start_command("-f csv -l 23 -o o orders.csv")
     process.close_output()
-    expect process.wait_for_exit(1m) == 4 and read_file("o/part-000002.csv") is none
+    expect process.wait_for_exit(1m) == 4
+    expect files_in("o").keys().sorted() == ["o/part-000001.csv", "o/part-000002.csv"]
   })
 }
 

@@ -10,6 +10,9 @@ const part_prefix = "part-"
 const set_aside_folder = "set-aside"
 const number_width = 6
 
+// How long a path may wait for its reader after a signal.
+const patience = 5s
+
 // A file in set-aside/, with the record's position in the export.
 pub spec data AsideFile { number: Int, bytes: List<u8> }
 
@@ -21,6 +24,7 @@ pub type Output {
   pub readonly part_count: Size = 0,
   pub readonly records_in_parts: Size = 0,
   pub readonly set_aside_count: Size = 0,
+  pub readonly announce_error: io.Error? = none,  // Nothing is announced after one.
   pub readonly parts: ProofOnly<List<Part>> = proof_only([]),
   pub readonly aside_files: ProofOnly<List<AsideFile>> = proof_only([]),
 }
@@ -75,29 +79,49 @@ fn has_output(folder: Path) -> Bool {
   names.has(set_aside_folder) and not io.list_names("{folder}/{set_aside_folder}").is_empty()
 }
 
+// It doesn't fail for lack of a reader, since there may be more records in hand to save. That's
+// left to `check_announcements`.
 pub fn Output.save_part(edit self, part: Part) {
   claim before announce(announced) { io.save_new(announced, part.bytes, _) returned _ }
   claim io.save_new.calls.size <= 1
-  claim if succeeds { announce returned _ and @parts == old @parts + [part] }
+  claim if succeeds { @parts == old @parts + [part] }
+  claim if succeeds and @announce_error is none {
+    announce returned _ and old @announce_error is none
+  }
+
   claim @aside_files == old @aside_files
 
   path: Path = "{@folder}/{part_prefix}{(@part_count + 1).zero_pad(number_width)}.{@extension}"
 
   // A signal mustn't stop this, since the part's records can't be read again.
-  tasks.uncanceled(forever, () => {
-    io.save_new(path, part.bytes)
-    announce(path)
-  }) catch cause {
+  tasks.uncanceled(forever, () => io.save_new(path, part.bytes)) catch cause {
     fail LostPart { cause }
   }
 
   @part_count += 1
   @records_in_parts += part.record_count
   @parts = proof_only(@parts + [part])
+  if @announce_error is none {
+    announce(path) catch e { @announce_error = e }
+  }
+
+  if @announce_error is not none { Log.line("safesplit: {path} was saved, but not announced") }
 }
 
+// After a signal, a reader that is stuck mustn't use up the time for saving the last part.
 fn announce(part: Path) {
-  io.write_stdout(concat([system.raw_name_bytes(part.display()), "\n"]))
+  line = concat([system.raw_name_bytes(part.display()), "\n"])
+  if tasks.is_canceled() {
+    tasks.uncanceled(patience, () => io.write_stdout(line))
+  } else {
+    // This waits for as long as it takes, or until 5 s after a signal.
+    as_cleanup(() => io.write_stdout(line))
+  }
+}
+
+// Fails unless every part so far was announced.
+pub fn Output.check_announcements(self) {
+  if @announce_error is some(e) { fail e }
 }
 
 // Starts the file of a record that is set aside.

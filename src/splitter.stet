@@ -88,8 +88,9 @@ pub fn Splitter.split<S: Scanner>(edit self, edit export: Export<S>) {
 
   // Whatever stops the run, the records so far are saved, unless it's a part that can't be.
   claim @has_saved_all() or (fails and io.save_new failed _)
+  claim if succeeds or fails InputError(_) { @output.announce_error is none }
 
-  // Those are all of the export's records, or all that come before its damage.
+  // What's saved is all of the export's records, or all that come before its damage.
   claim every contents: List<u8> {
     if io.holds(export.name(), contents) {
       spec found = (old export).remaining(contents)
@@ -143,6 +144,7 @@ fn Splitter.add_records<S: Scanner>(edit self, edit export: Export<S>) {
 
     @record_count += 1
     @records = proof_only(@records + [export.latest()])
+    @output.check_announcements()
   }
 }
 
@@ -224,7 +226,8 @@ fn Splitter.set_aside<S: Scanner>(edit self, edit export: Export<S>) {
 fn Splitter.save_last_part(edit self) {
   proved require @accounts_for(@records)
   claim @has_settings_of(old self) and @records == old @records
-  claim if succeeds { @has_saved_all() }
+  claim @has_saved_all() or (fails and io.save_new failed _)
 
   if @packer.finish() is some(part) { @output.save_part(part) }
+  @output.check_announcements()
 }
