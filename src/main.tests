@@ -335,6 +335,13 @@ test "the parts can go beside other files, such as the export" with scenarios {
   })
 }
 
+test "an export of part numbers isn't taken for an earlier run's part" with scenarios {
+  with_tool(() => {
+    write_file("part-numbers.csv", orders)
+    expect parts(run_command("-f csv -l 99 -o . part-numbers.csv").stdout) == [orders]
+  })
+}
+
 test "a folder is refused while another run has it, even before its first part" with scenarios {
   with_tool(() => {
     first = start_command("-f json -o o -l 9")
