@@ -342,6 +342,17 @@ test "an export of part numbers isn't taken for an earlier run's part" with scen
   })
 }
 
+// An uploader may add to a part's name, as gzip does.
+test "only a name with a part's number in it keeps a run out of its folder" with scenarios {
+  with_tool(() => {
+    numbers = ["000001", "999999", "1000000"]
+    stem = each(numbers[..] + ["", "1", "2026", "00001", "numbers", "2026-01", "000001a", "+00001"])
+    write_file("part-{stem}.{each("csv", "json", "csv.gz")}", "mine")
+    expect run_command("-f csv -l 99 -o .", orders).exit_code
+      == if numbers.has(stem) { 2 } else { 0 }
+  })
+}
+
 test "a folder is refused while another run has it, even before its first part" with scenarios {
   with_tool(() => {
     first = start_command("-f json -o o -l 9")
