@@ -32,6 +32,8 @@ Parts
 - After damage or a signal, a partly read record is left out, and the last group may be incomplete.
 - An `--out` that can't be created, locked or written is refused with exit code 2 before the first
   record is read. If a full or failing disk is the cause, the exit code is 4.
+- A folder has an earlier run's output if its set-aside/ isn't empty, or if a name in it is `part-`
+  and six or more digits, with any extension.
 - A file that takes the name of a part or a set-aside record during the run is kept, and the run
   stops with exit code 4.
 - If a record can't be set aside, the ones before it still get their part. If a part can't be

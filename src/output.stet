@@ -75,8 +75,14 @@ fn reserve(folder: Path) -> io.Lock {
 // A run that fails to save its first large record can leave set-aside/ empty.
 fn has_output(folder: Path) -> Bool {
   names = io.list_names(folder)
-  if names.any(name => name.starts_with(part_prefix)) { return true }
+  if names.any(name => is_part_name(name)) { return true }
   names.has(set_aside_folder) and not io.list_names("{folder}/{set_aside_folder}").is_empty()
+}
+
+fn is_part_name(name: Str) -> Bool {
+  (stem, _) = name.cut('.')
+  number = stem.strip_prefix(part_prefix) else return false
+  number.size >= number_width and number.bytes.all(byte => byte.is_digit())
 }
 
 // It doesn't fail for lack of a reader, since there may be more records in hand to save. That's
