@@ -4,6 +4,7 @@ import server/scenarios {
   CommandResult, becomes_true, check_concurrent, main_host, read_file, run_command, start_command,
   wait, write_file,
 }
+import system
 import ./model
 
 const orders = "order,item\n1,pen\n2,ink\n2,nib\n3,pad\n"
@@ -129,6 +130,15 @@ test "a byte-order mark is repeated and counted, and the separator can be chosen
   with_tool(() => {
     expect parts(split_rows("-l 14 -k a -s tab", "\u{feff}a\tb\n1\t2\n3\t4\n").stdout)
       == ["\u{feff}a\tb\n1\t2\n", "\u{feff}a\tb\n3\t4\n"]
+  })
+}
+
+test "--key can name a column in an encoding other than UTF-8" with scenarios {
+  with_tool(() => {
+    name = concat(["n", [0xb0]])  // It's n° in Latin-1.
+    input = concat([name, "\n1\n2\n2\n"])
+    expect split_rows("-l 7 -k {system.decode_file_name(name)}", input).exit_code == 0
+    expect files_in("o").get("o/part-000002.csv") == concat([name, "\n2\n2\n"])
   })
 }
 
