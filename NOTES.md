@@ -50,7 +50,7 @@ CSV
 - Blank lines aren't records, and are dropped, unless they follow a header with just one column.
 - Rows may have more or fewer cells than the header.
 - Keys are compared byte for byte, once their quoting is undone. An empty cell is a key too.
-- `--key` has to name exactly one column.
+- `--key` has to name exactly one column, in the export's own encoding.
 - Any encoding that extends ASCII passes through. A UTF-8 byte-order mark is repeated in each part,
   and a UTF-16 one is refused.
 

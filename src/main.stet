@@ -113,10 +113,11 @@ fn read_header(edit rows: Export<CsvScanner>, limit: Size) -> List<u8> {
 }
 
 fn find_column(names: [List<u8>], name: Str) -> Size {
-  column = names.find_where(each => each == name.bytes)
+  wanted = system.raw_name_bytes(name)
+  column = names.find_where(each => each == wanted)
     else fail Refusal { message: "the header has no column named {name}" }
 
-  if names[column + 1..].any(each => each == name.bytes) {
+  if names[column + 1..].any(each => each == wanted) {
     fail Refusal { message: "the header has more than one column named {name}" }
   }
 
