@@ -142,6 +142,13 @@ test "--key can name a column in an encoding other than UTF-8" with scenarios {
   })
 }
 
+test "UTF-16 is refused even with no byte-order mark" with scenarios {
+  with_tool(() => {
+    expect split_rows("-l 8", "k\n1\n2\n".bytes.flat_map(byte => [byte, 0]))
+      == failure(3, "at byte 0: the header has a NUL, so the input may be UTF-16 or compressed")
+  })
+}
+
 test "a row that is one byte too large is set aside, and its group stays together" with scenarios {
   with_tool(() => {
     result = split_rows("-l 12 -k k", "v,k\na,1\nb,2\n123456,2\nc,2\n12345,3\n")
