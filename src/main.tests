@@ -149,6 +149,25 @@ test "UTF-16 is refused even with no byte-order mark" with scenarios {
   })
 }
 
+// Returns UTF-16 or UTF-32, for a text with nothing above U+FFFF.
+fn widened(text: Str, width: Size, is_big_endian: Bool) -> List<u8> {
+  text.char_list().flat_map(char => {
+    var unit = copy u32(Int(char)).le_bytes()[..width]
+    if is_big_endian { unit.reverse() }
+    unit
+  })
+}
+
+test "no export in a wide encoding is split" (case: model.Case, is_utf32: Bool, is_big_endian: Bool)
+    with scenarios {
+  set_time_limit(120s)
+  with_tool(() => {
+    input = widened(case.input(), if is_utf32 { 4 } else { 2 }, is_big_endian)
+    expect run_command("-f {case.format} -l 200 -o o", input).exit_code == 3
+    expect files_in("o").is_empty()
+  })
+}
+
 test "a row that is one byte too large is set aside, and its group stays together" with scenarios {
   with_tool(() => {
     result = split_rows("-l 12 -k k", "v,k\na,1\nb,2\n123456,2\nc,2\n12345,3\n")
