@@ -52,7 +52,7 @@ CSV
 - Keys are compared byte for byte, once their quoting is undone. An empty cell is a key too.
 - `--key` has to name exactly one column, in the export's own encoding.
 - Any encoding that extends ASCII passes through. A UTF-8 byte-order mark is repeated in each part,
-  and a UTF-16 one is refused.
+  and a UTF-16 one is refused. So is a header with a NUL byte, which is how UTF-16 shows without one.
 
 JSON
 - The input has to be one array of strict JSON in UTF-8. A byte-order mark is dropped.

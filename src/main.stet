@@ -106,6 +106,7 @@ fn read_header(edit rows: Export<CsvScanner>, limit: Size) -> List<u8> {
 
   mark = if rows.has_byte_order_mark { export.byte_order_mark[..] } else { [] }
   match rows.next(limit - mark.size - 1) {
+    :fits if rows.record.has(0) => fail InputError.damaged(:nul_in_header, 0)
     :fits => concat([mark, rows.record])
     :too_large => fail Refusal { message: "the header leaves no room for a row under --limit" }
     :end => fail InputError.damaged(:no_header, 0)

@@ -43,6 +43,7 @@ pub data Damage { problem: Problem, at: Size = 0 }
 
 pub table Problem       | message: Str {
   utf16                 | "the input is UTF-16, so convert it to UTF-8 first"
+  nul_in_header         | "the header has a NUL, so the input may be UTF-16 or compressed"
   no_header             | "the input is empty, with no header"
   unclosed_quote        | "the input ends inside a quoted cell"
   text_after_quote      | "a closing quote isn't followed by a separator or a line ending"
