@@ -76,6 +76,8 @@ fn split_export(options: Options) -> Exit {
 }
 
 fn split_csv(options: Options) -> Exit {
+  claim before CsvScanner.new(_, max_key_size) { max_key_size >= options.limit.bytes }
+
   limit = options.limit.bytes
   scanner = CsvScanner.new(options.separator?.byte else ',', max_key_size: limit)
   var rows = export.open(options.file?.path(), scanner)
@@ -88,6 +90,8 @@ fn split_csv(options: Options) -> Exit {
 }
 
 fn split_json(options: Options) -> Exit {
+  claim before JsonScanner.new(_, max_key_size) { max_key_size >= options.limit.bytes }
+
   limit = options.limit.bytes
   frame = Frame.for_json()
   if frame.room(limit) < 1 {
@@ -127,6 +131,9 @@ fn find_column(names: [List<u8>], name: Str) -> Size {
 
 fn split<S: Scanner>(edit records: Export<S>, take frame: Frame, options: Options) -> Exit {
   proved require records.is_between_records() and frame.room(options.limit.bytes) >= 1
+
+  // None of --limit is held back, which would divide groups and set aside records that fit.
+  claim before Splitter.split(splitter, _) { splitter.limit() == options.limit.bytes }
 
   output = Output.open(options.out.path(), extension: options.format.name)
   var splitter =

@@ -67,6 +67,8 @@ spec fn Splitter.with_rest(self, rest: Found) -> Found {
   Found { ..rest, records: @records + rest.records }
 }
 
+pub spec fn Splitter.limit(self) -> Int { @packer.limit }
+
 spec fn Splitter.has_settings_of(self, other: Splitter) -> Bool {
   @packer.frame == other.packer.frame and @packer.limit == other.packer.limit
 }
@@ -85,6 +87,7 @@ pub fn Splitter.new(
 
 pub fn Splitter.split<S: Scanner>(edit self, edit export: Export<S>) {
   proved require export.is_between_records() and @is_ready() and @records == []
+  claim @has_settings_of(old self)
 
   // Whatever stops the run, the records so far are saved, unless it's a part that can't be.
   claim @has_saved_all() or (fails and io.save_new failed _)
