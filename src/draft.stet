@@ -29,7 +29,7 @@ pub fn Draft.add(edit self, piece: [u8]) {
 
 // Fails if anything has that name.
 pub fn Draft.save_new(take self, path: Path) {
-  claim if succeeds { io.rename_new(@path, path, _) returned _ }
+  claim if succeeds { io.rename_new(@path, path, durable: true) returned _ }
 
   io.rename_new(@path, path)
   @cancel_cleanup()

@@ -38,12 +38,14 @@ claim never uses io.remove except [draft.discard]
 claim never uses io.save_new except [Output.save_part]
 claim never uses io.File.add except [draft.Draft.add]
 claim never uses io.rename_new except [Output.set_aside]
-claim never uses Stdout except [Output.save_part, cli.read, cli.report]
+claim never uses Stdout except [output.announce, cli.read, cli.report]
+claim never uses output.announce except [Output.save_part]
 claim never uses Output.save_part except [Splitter.split]
 claim never uses Output.set_aside except [Splitter.split]
 
 // Nothing else takes records from the export.
 claim never uses Export.next except [read_header, Splitter.split]
+claim never uses Stdin except [export.open, Export.read_piece]
 
 // How long the open part may take to be saved and announced after a signal.
 const grace_period = 30s

@@ -89,7 +89,7 @@ fn is_part_name(name: Str) -> Bool {
 // left to `check_announcements`.
 pub fn Output.save_part(edit self, part: Part) {
   claim before announce(announced) { io.save_new(announced, part.bytes, _) returned _ }
-  claim io.save_new.calls.size <= 1
+  claim io.save_new.calls.size <= 1 and announce.calls.size <= 1
   claim if succeeds { @parts == old @parts + [part] }
   claim if succeeds and @announce_error is none {
     announce returned _ and old @announce_error is none
@@ -116,6 +116,10 @@ pub fn Output.save_part(edit self, part: Part) {
 
 // After a signal, a reader that is stuck mustn't use up the time for saving the last part.
 fn announce(part: Path) {
+  claim if succeeds {
+    io.printed() == system.raw_name_bytes(part.display()) + ['\n']
+  }
+
   line = concat([system.raw_name_bytes(part.display()), "\n"])
   if tasks.is_canceled() {
     tasks.uncanceled(patience, () => io.write_stdout(line))
@@ -140,6 +144,7 @@ pub fn Output.set_aside(edit self, record_number: Int, take draft: Draft) {
       and any Draft.save_new(saved, _) returned _ { saved.contents == file.bytes }
   }
 
+  claim io.rename_new.calls.size <= 1
   claim if fails { @aside_files == old @aside_files }
   claim @parts == old @parts
 
