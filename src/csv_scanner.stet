@@ -38,10 +38,13 @@ pub fn CsvScanner.set_key_column(edit self, column: Size) { @key_column = column
 
 pub CsvScanner is Scanner {
   fn scan(edit self, input: [u8]) -> Scanned fails Damage {
+    claim terminates
+
     spec stop = stop_in<CsvScanner>(input, @row(), 0, 0)
     var at = 0
     while at < input.size {
       invariant 0 <= at <= input.size and identical(stop_in<CsvScanner>(input, @row(), 0, at), stop)
+      decreases (input.size - at, if @place is :bare { 0 } else { 1 })
 
       byte = input[at]
       if byte == '\n' and @place is not :quoted {
@@ -69,6 +72,7 @@ pub CsvScanner is Scanner {
 fn CsvScanner.advance(edit self, input: [u8], at: Size) -> Size {
   proved require at < input.size and (input[at] != '\n' or @place is :quoted)
   claim if fails problem { (old @row()).problem(input[at]) == problem }
+  claim if succeeds and result == at { old @place != :bare and @place == :bare }
   claim if succeeds {
     at <= result <= input.size
       and identical(

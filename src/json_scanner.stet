@@ -32,11 +32,14 @@ pub fn JsonScanner.new(take key_name: Text?, max_key_size: Size) -> JsonScanner 
 
 pub JsonScanner is Scanner {
   fn scan(edit self, input: [u8]) -> Scanned fails Damage {
+    claim terminates
+
     spec stop = stop_in<JsonScanner>(input, @element(), 0, 0)
     var from = 0, at = 0
     while at < input.size {
       invariant 0 <= from <= at <= input.size
         and identical(stop_in<JsonScanner>(input, @element(), from, at), stop)
+      decreases (input.size - at, if @syntax.grammar().place is :number(_) { 1 } else { 0 })
 
       spec before = @element()
       depth_before = @syntax.depth()
