@@ -8,7 +8,15 @@ The spec is silent on these. Each says what the program does until the owner dec
 - **Should a damaged export be split further?** No. After broken quoting or broken JSON, nobody can
   tell where the next record starts. The run saves the whole records that came before, and stops.
 - **Does a record that is set aside take its group with it?** No. The rest of the group goes into
-  the parts, and stays together if it fits in one.
+  the parts, and stays together if it fits in one. The exception is a JSON record whose key, or the
+  key's name, is spelled in more bytes than the limit: it counts as keyless, and so ends the group.
+- **Should a quote in the middle of a CSV cell be damage?** No, so `5" pipe` is accepted. The price is
+  that an export with semicolons, run without `--separator`, can be cut at a line break inside a
+  quoted cell, and still exit with 0.
+- **Should a last CSV row with no line ending be trusted?** Yes, since many exporters write one. The
+  price is that half a row from an exporter that died is saved as a record. It could get a warning.
+- **Is a part finished as soon as it's exactly full?** No, only when the next record has arrived or
+  the run ends. With no `--key` it could go at once, which would matter on a pipe that goes quiet.
 
 ## Rules that must always hold
 1. No part is larger than my limit, counting its header and closing text.
@@ -24,7 +32,8 @@ The spec is silent on these. Each says what the program does until the owner dec
 Parts
 - A group that is too large for any part starts a new part, and later groups may share its last one.
 - A record that is set aside ends the group before it only if its key is different.
-- A record with no key, such as a short row, is a group by itself. The first gets a warning.
+- A record with no key, such as a short row, is a group by itself. The first that goes in a part
+  gets a warning.
 - Each record that is set aside has a file of its own, with the header or the brackets. It's named
   by the record's position in the export, which counts from 1 and leaves out the header.
 - A limit that leaves no room after the header or the brackets is refused.
