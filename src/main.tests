@@ -133,6 +133,62 @@ test "a byte-order mark is repeated and counted, and the separator can be chosen
   })
 }
 
+fn separator_refusal(character: Str) -> CommandResult {
+  failure(2, model.separator_message(character))
+}
+
+test "a semicolon export is refused, unless --separator says what it is" with scenarios {
+  with_tool(() => {
+    input = "id;address\n1;\"1 Main St\nTown\"\n2;\"2 High St\nCity\"\n"
+    expect split_rows("--limit 45", input) == separator_refusal("a semicolon (;)")
+    expect files_in("o").is_empty()
+    expect parts(split_rows("--limit 45 --separator ';'", input).stdout)
+      == ["id;address\n1;\"1 Main St\nTown\"\n", "id;address\n2;\"2 High St\nCity\"\n"]
+  })
+}
+
+test "another separator is named after a closing quote, and ahead of a bad --key or --limit"
+    with scenarios {
+  with_tool(() => {
+    expect split_rows("-l {each(5, 100)}", "\"id\";\"address\"\r\n\"1\";\"Main St\"\r\n")
+      == separator_refusal("a semicolon (;)")
+    expect split_rows("-l 100 -k id", "id\tprice, net\n1\t\"a\nb\"\n") == separator_refusal("a tab")
+    expect split_rows("-l 100", "a|b;c") == separator_refusal("a vertical bar (|)")
+  })
+}
+
+test "another separator is data with --separator, in quotes, or after the header" with scenarios {
+  with_tool(() => {
+    expect parts(split_rows("-l 15 --separator ,", "id,a|b\n1,x\n2,y\n3,z\n").stdout)
+      == ["id,a|b\n1,x\n2,y\n", "id,a|b\n3,z\n"]
+    expect parts(run_command("-f csv -l 21 -o p", "id,\"a;b\"\n1,x;y\n2,5\" pipe\n").stdout)
+      == ["id,\"a;b\"\n1,x;y\n", "id,\"a;b\"\n2,5\" pipe\n"]
+  })
+}
+
+test "other damage exits with 3, even beside another separator" with scenarios {
+  with_tool(() => {
+    for input in [
+      "\"a\"x;b\n",
+      "\"a\"\r;b\n",
+      "a;b,\"c\"x\n",
+      "a;b,\"c\n",
+      "a;b\r1;2\r",
+      "\"a\";\"b\"\r1;2\r",
+      "a;b\0\n",
+      "\"a\";\"b\0\"\n",
+      "a,b\n\"1\";\"2\"\n",
+    ] {
+      expect split_rows("-l 99", input).exit_code == 3
+    }
+
+    expect split_rows("-l 99 -s ,", "\"a\";\"b\"\n").exit_code == 3
+
+    // In UTF-16, this letter's bytes are a quote and a tab.
+    expect split_rows("-l 99", widened("\"\u{922}\"\n", 2, each(false, true))).exit_code == 3
+  })
+}
+
 test "--key can name a column in an encoding other than UTF-8" with scenarios {
   with_tool(() => {
     name = concat(["n", [0xb0]])  // It's n° in Latin-1.

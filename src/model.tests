@@ -45,6 +45,11 @@ pub data Case {
 
 pub data Expected { exit_code: Int, stdout: Text, summary: Text, files: Map<Text, List<u8>> }
 
+pub fn separator_message(character: Str) -> Text {
+  advice = "give --separator to say what is between its cells (--separator , keeps commas)"
+  "the header has {character} outside quotes, so {advice}"
+}
+
 data Record { text: Text, key: Key }
 
 pub fn Case.arguments(self) -> Text {
