@@ -166,6 +166,52 @@ test "another separator is data with --separator, in quotes, or after the header
   })
 }
 
+// A header's cell, and the separator that comes before it unless it's the first.
+data HeaderCell { separator: model.Separator, contents: List<model.Separator>, style: CellStyle }
+
+type CellStyle = bare | bare_with_quote | quoted | quoted_with_line_break
+
+// Returns the header, and the separators in it that are outside its quoted cells.
+fn write_header(cells: [HeaderCell]) -> (Text, List<model.Separator>) {
+  var header = "", outside = List<model.Separator>()
+  for at, cell in cells {
+    if at > 0 {
+      header.add(cell.separator.text)
+      outside.push(cell.separator)
+    }
+
+    if cell.style is :bare | :bare_with_quote { outside.extend(cell.contents) }
+    contents = cell.contents.map(each => each.text).join("")
+    header.add(match cell.style {
+      :bare => "a{contents}b"
+      :bare_with_quote => "5\"{contents}b"
+      :quoted => "\"{contents}\""
+      :quoted_with_line_break => "\"\"\"\r\n{contents}\"\"\""
+    })
+  }
+
+  (header, outside)
+}
+
+type HeaderCells = List<HeaderCell> where 1 <= it.size <= 5
+
+test "without --separator, an export is split only if its header has no other outside quotes" (
+  cells: HeaderCells,
+  piece_size: PieceSize,
+) with scenarios {
+  set_time_limit(120s)
+  with_tool(() => {
+    (header, outside) = write_header(cells)
+    input = "{header}\n1;2\t3|4\n"
+    result = run_in_pieces("-f csv -l 1MB -o o", input, piece_size)
+    if outside.first_where(each => each is not :comma) is some(first) {
+      expect result == separator_refusal(first.words) and files_in("o").is_empty()
+    } else {
+      expect result.exit_code == 0 and parts(result.stdout) == [input]
+    }
+  })
+}
+
 test "other damage exits with 3, even beside another separator" with scenarios {
   with_tool(() => {
     for input in [

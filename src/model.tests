@@ -19,10 +19,11 @@ pub type Items = List<Item> where it.size <= 24
 // The limit, less the header or the brackets.
 pub type Room = Int where -1 <= it <= 150
 
-pub table Separator | text: Str | option: Str {
-  comma             | ","       | ""
-  semicolon         | ";"       | "-s ';'"
-  tab               | "\t"      | "-s tab"
+pub table Separator | text: Str | option: Str | words: Str {
+  comma             | ","       | "-s ,"      | "a comma"
+  semicolon         | ";"       | "-s ';'"    | "a semicolon (;)"
+  tab               | "\t"      | "-s tab"    | "a tab"
+  bar               | "|"       | "-s '|'"    | "a vertical bar (|)"
 }
 
 // How many columns come before the key's.
@@ -39,6 +40,7 @@ pub data Case {
   has_byte_order_mark: Bool = false,
   ending: Ending = :plain,
   separator: Separator = :comma,
+  has_separator_option: Bool = true,
   key_column: KeyColumn = 1,
   is_header_quoted: Bool = false,
 }
@@ -54,7 +56,7 @@ data Record { text: Text, key: Key }
 
 pub fn Case.arguments(self) -> Text {
   key = if @has_key_option { "-k k" } else { "" }
-  separator = if @format is :csv { @separator.option } else { "" }
+  separator = if @format is :csv and @has_separator_option { @separator.option } else { "" }
   "-f {@format} -l {@limit()} -o o {key} {separator}"
 }
 
@@ -86,6 +88,10 @@ pub fn Case.input(self) -> Text {
 
 pub fn Case.expected(self) -> Expected {
   var expected = Expected { exit_code: 2, stdout: "", summary: "under --limit", files: Map() }
+  if @format is :csv and not @has_separator_option and @separator is not :comma {
+    return Expected { ..expected, summary: separator_message(@separator.words) }
+  }
+
   if @room < 1 { return expected }
 
   records = List.filled_by(@items.size, at => @record(at))
