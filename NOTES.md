@@ -10,9 +10,6 @@ The spec is silent on these. Each says what the program does until the owner dec
 - **Does a record that is set aside take its group with it?** No. The rest of the group goes into
   the parts, and stays together if it fits in one. The exception is a JSON record whose key, or the
   key's name, is spelled in more bytes than the limit: it counts as keyless, and so ends the group.
-- **Should a quote in the middle of a CSV cell be damage?** No, so `5" pipe` is accepted. The price is
-  that an export with semicolons, run without `--separator`, can be cut at a line break inside a
-  quoted cell, and still exit with 0.
 - **Should a last CSV row with no line ending be trusted?** Yes, since many exporters write one. The
   price is that half a row from an exporter that died is saved as a record. It could get a warning.
 - **Is a part finished as soon as it's exactly full?** No, only when the next record has arrived or
@@ -27,6 +24,8 @@ The spec is silent on these. Each says what the program does until the owner dec
 5. Each part is valid alone: CSV under the export's header, or one JSON array.
 6. I hear of a part as soon as it's finished, and never before all of it is on the disk.
 7. A run never overwrites my files, and never looks like a success if it left records out.
+8. Unless I give `--separator`, no export whose header has a semicolon, a tab or `|` outside quotes
+   is ever split.
 
 ## Other rules
 Parts
@@ -54,7 +53,14 @@ Parts
 
 CSV
 - Rows end in LF or CR LF, and keep their endings. The last row may have none.
-- A quote is special only at the start of a cell. Text after a closing quote is damage.
+- A quote is special only at the start of a cell, so `5" pipe` is data. Text after a closing quote is
+  damage, unless it's a separator that gets the header refused.
+- The refusal for a missing `--separator` names the first such character, and comes instead of any
+  complaint about `--key`. Other damage in the header comes ahead of it, and exits with 3. But once a
+  quote may belong to the other separator, as in `a;"b` or `"a";b`, the rest of that line is checked
+  only for a NUL or a lone CR.
+- A header that is too large for the limit isn't read to its end, so it may be refused for its size
+  before another separator or damage is seen.
 - A lone CR outside quotes is data in a row, and damage in the header.
 - Blank lines aren't records, and are dropped, unless they follow a header with just one column.
 - Rows may have more or fewer cells than the header.

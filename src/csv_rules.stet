@@ -3,6 +3,8 @@ part of csv_scanner
 
 pub spec data Row {
   separator: u8,
+  is_separator_assumed: Bool,
+  other_separator: OtherSeparator?,
   key_column: Int?,
   max_cell_size: Int,
   column_names: List<List<u8>>,
@@ -44,6 +46,7 @@ spec fn Row.progress(self) -> Progress? {
 spec fn Row.problem(self, byte: u8) -> Problem? {
   match @place {
     :bare_return if @is_header => :bare_return_in_header
+    :after_quote if @is_other_separator(byte) => none
     :after_quote if byte != '"' and byte != '\r' and byte != @separator => :text_after_quote
     :closing_return => :text_after_quote
     else => none
@@ -59,6 +62,9 @@ spec fn Row.after(self, byte: u8) -> Row {
     :quoted => @with_text([byte])
     :after_quote if byte == '"' => Row { ..@with_text([byte]), place: :quoted }
     :after_quote if byte == '\r' => Row { ..self, place: :closing_return }
+    :after_quote if byte != @separator => Row { ..@noting(byte), place: :unreadable }
+    :unreadable if byte == '\r' => Row { ..self, place: :bare_return }
+    :unreadable => self
     else => @after_unquoted(byte)
   }
 }
@@ -66,7 +72,19 @@ spec fn Row.after(self, byte: u8) -> Row {
 spec fn Row.after_unquoted(self, byte: u8) -> Row {
   if byte == @separator { return Row { ..@after_cell(), is_blank: false } }
   if byte == '\r' { return Row { ..self, place: :bare_return } }
-  Row { ..@with_text([byte]), place: :bare }
+  if not @checks_separator() { return Row { ..@with_text([byte]), place: :bare } }
+  may_open_cell = byte == '"' and @other_separator is not none
+  Row { ..@noting(byte).with_text([byte]), place: if may_open_cell { :unreadable } else { :bare } }
+}
+
+spec fn Row.checks_separator(self) -> Bool { @is_header and @is_separator_assumed }
+
+spec fn Row.is_other_separator(self, byte: u8) -> Bool {
+  @checks_separator() and byte is ';' | '\t' | '|'
+}
+
+spec fn Row.noting(self, byte: u8) -> Row {
+  Row { ..self, other_separator: @other_separator else as_other_separator(byte) }
 }
 
 spec fn Row.keeps_cell(self) -> Bool { @is_header or @key_column == @column }
@@ -112,6 +130,8 @@ spec fn Row.ended(self) -> Row {
 spec fn CsvScanner.row(self) -> Row {
   Row {
     separator: @separator,
+    is_separator_assumed: @is_separator_assumed,
+    other_separator: @other_separator,
     key_column: @key_column,
     max_cell_size: @cell.max_size,
     column_names: @column_names,
@@ -145,7 +165,11 @@ pub proof fn drops_only_blank_lines(row: Row, byte: u8) {
 // Whether the byte only adds to the text of the cell.
 spec fn Row.is_ordinary(self, byte: u8) -> Bool {
   if @place is :quoted { return byte != '"' }
-  @place is :bare and byte != @separator and byte != '\n' and byte != '\r'
+  @place is :bare
+    and not @checks_separator()
+    and byte != @separator
+    and byte != '\n'
+    and byte != '\r'
 }
 
 // The scanner may take a run of ordinary bytes at once.

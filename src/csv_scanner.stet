@@ -15,8 +15,27 @@ pub type Place =
   | after_quote     // after a quote that closes the cell, unless another follows
   | closing_return  // after a closing quote and a CR
 
+  // In the rest of a header, after a quote whose meaning depends on which separator is right.
+  | unreadable
+
+// In a header, one of these suggests that --separator was forgotten.
+pub table OtherSeparator | description: Str {
+  semicolon              | "a semicolon (;)"
+  tab                    | "a tab"
+  bar                    | "a vertical bar (|)"
+}
+
+table as_other_separator(byte: u8) -> OtherSeparator? {
+  ';'  => :semicolon
+  '\t' => :tab
+  '|'  => :bar
+  else => none
+}
+
 pub type CsvScanner {
   separator: csv.Separator,
+  is_separator_assumed: Bool,
+  pub readonly other_separator: OtherSeparator? = none,  // The first outside the header's quotes.
   pub readonly column_names: List<List<u8>> = [],
   key_column: Size? = none,
   is_in_header: Bool = true,
@@ -29,9 +48,14 @@ pub type CsvScanner {
   has_key: Bool = false,
 }
 
-// A key or a column's name that is longer than `max_key_size` isn't kept.
-pub fn CsvScanner.new(separator: csv.Separator, max_key_size: Size) -> CsvScanner {
-  CsvScanner { separator, cell: Capture.new(max_key_size) }
+// With no separator, it assumes a comma, and looks for another in the header. A key or a column's
+// name that is longer than `max_key_size` isn't kept.
+pub fn CsvScanner.new(separator: csv.Separator?, max_key_size: Size) -> CsvScanner {
+  CsvScanner {
+    separator: separator else ',',
+    is_separator_assumed: separator is none,
+    cell: Capture.new(max_key_size),
+  }
 }
 
 pub fn CsvScanner.set_key_column(edit self, column: Size) { @key_column = column }
@@ -97,7 +121,12 @@ fn CsvScanner.advance(edit self, input: [u8], at: Size) -> Size {
       @end_cell()
       @is_row_blank = false
     }
-    :bare if byte == '\r' => @place = :bare_return
+    :bare | :unreadable if byte == '\r' => @place = :bare_return
+    :bare if @is_checking_separator() => {
+      if byte == '"' and @other_separator is not none { @place = :unreadable }
+      @note_other_separator(byte)
+      @add_text(input[at..at + 1])
+    }
     :bare => {
       rest = input[at..]
       to = at + (rest.find_where(b => b == @separator or b == '\n' or b == '\r') else rest.size)
@@ -124,10 +153,23 @@ fn CsvScanner.advance(edit self, input: [u8], at: Size) -> Size {
       @place = :quoted
     }
     :after_quote if byte == '\r' => @place = :closing_return
+    :after_quote if @is_checking_separator() and as_other_separator(byte) is not none => {
+      @note_other_separator(byte)
+      @place = :unreadable
+    }
     :after_quote | :closing_return => fail Problem.text_after_quote
+    :unreadable => {}
   }
 
   at + 1
+}
+
+fn CsvScanner.is_checking_separator(self) -> Bool { @is_in_header and @is_separator_assumed }
+
+fn CsvScanner.note_other_separator(edit self, byte: u8) {
+  claim identical(@row(), (old @row()).noting(byte))
+
+  if @other_separator is none { @other_separator = as_other_separator(byte) }
 }
 
 fn CsvScanner.is_cell_wanted(self) -> Bool { @is_in_header or @key_column == @column }

@@ -3,7 +3,7 @@ import cli
 import io
 import sockets
 import system
-import ./csv_scanner { CsvScanner }
+import ./csv_scanner { CsvScanner, OtherSeparator }
 import ./draft
 import ./export { Export, InputError }
 import ./frame { Frame }
@@ -81,7 +81,7 @@ fn split_csv(options: Options) -> Exit {
   claim before CsvScanner.new(_, max_key_size) { max_key_size >= options.limit.bytes }
 
   limit = options.limit.bytes
-  scanner = CsvScanner.new(options.separator?.byte else ',', max_key_size: limit)
+  scanner = CsvScanner.new(options.separator?.byte, max_key_size: limit)
   var rows = export.open(options.file?.path(), scanner)
   frame = Frame.for_csv(read_header(edit rows, limit))
   if options.key is some(name) {
@@ -111,12 +111,23 @@ fn read_header(edit rows: Export<CsvScanner>, limit: Size) -> List<u8> {
   claim if succeeds { rows.is_between_records() and result.size < limit }
 
   mark = if rows.has_byte_order_mark { export.byte_order_mark[..] } else { [] }
-  match rows.next(limit - mark.size - 1) {
-    :fits if rows.record.has(0) => fail InputError.damaged(:nul_in_header, 0)
+  next = rows.next(limit - mark.size - 1)
+
+  // In UTF-16, half of a character can look like a separator.
+  has_nul = rows.record.has(0)
+  if not has_nul and rows.scanner.other_separator is some(other) { fail ask_for_separator(other) }
+  match next {
+    :fits if has_nul => fail InputError.damaged(:nul_in_header, 0)
     :fits => concat([mark, rows.record])
     :too_large => fail Refusal { message: "the header leaves no room for a row under --limit" }
     :end => fail InputError.damaged(:no_header, 0)
   }
+}
+
+fn ask_for_separator(other: OtherSeparator) -> Refusal {
+  found = system.unquoted_line(other.description)
+  advice: LogLine = "give --separator to say what is between its cells (--separator , keeps commas)"
+  Refusal { message: "the header has {found} outside quotes, so {advice}" }
 }
 
 fn find_column(names: [List<u8>], name: Str) -> Size {
