@@ -304,6 +304,48 @@ test "the first record with no key gets a warning" with scenarios {
   })
 }
 
+test "a last row with no line ending is saved, with a warning" with scenarios {
+  with_tool(() => {
+    input = "id,amount\n1,1250\n2,{each("12", "12\r", "\"1\n\"", "")}"
+    result = split_rows("--limit 100", input)
+    expect result.exit_code == 0 and parts(result.stdout) == [input]
+    expect result.stderr.lines() == [
+      "safesplit: record 2 has no line ending, so the export may have been cut short",
+      "safesplit: 2 records in 1 part, 0 set aside",
+    ]
+  })
+}
+
+test "a last row with no line ending gets its warning if it's set aside" with scenarios {
+  with_tool(() => {
+    result = run_in_pieces("-f csv -l 6 -o o", "k\n1\ntoo large", each(1, 64))
+    expect result.exit_code == 1 and read_file("o/set-aside/record-000002.csv") == "k\ntoo large"
+    expect result.stderr.lines() == [
+      model.cut_short_warning(2),
+      "safesplit: record 2 is too large for any part, so it's in o/set-aside/record-000002.csv",
+      "safesplit: 1 record in 1 part, 1 set aside",
+    ]
+  })
+}
+
+test "a last row with no line ending gets its warning even if the reader has gone" with scenarios {
+  with_tool(() => {
+    process = start_command("-f csv -l {each(4, 99)} -o o")
+    process.close_output()
+    process.type_text("k\n1\n2")
+    process.close_input()
+    expect process.wait_for_exit(1s) == 4
+    expect process.stderr().lines().first() == model.cut_short_warning(2)
+  })
+}
+
+test "a blank line that is cut short isn't a record, and gets no warning" with scenarios {
+  with_tool(() => {
+    expect split_rows("-l 99", "a,b\n1,2\n\r").stderr
+      == "safesplit: 1 record in 1 part, 0 set aside\n"
+  })
+}
+
 test "a header with no rows makes no parts" with scenarios {
   with_tool(() => {
     expect split_rows("-l 9", each("a,b\n", "a,b"))

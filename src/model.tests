@@ -52,6 +52,10 @@ pub fn separator_message(character: Str) -> Text {
   "the header has {character} outside quotes, so {advice}"
 }
 
+pub fn cut_short_warning(record_number: Int) -> Text {
+  "safesplit: record {record_number} has no line ending, so the export may have been cut short"
+}
+
 data Record { text: Text, key: Key }
 
 pub fn Case.arguments(self) -> Text {
