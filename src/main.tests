@@ -66,6 +66,8 @@ fn expect_same_as_model(case: model.Case, piece_size: PieceSize?) {
     expect files_in("o") == expected.files and result.stdout == expected.stdout
     expect result.exit_code == expected.exit_code
     expect result.stderr.ends_with(" {expected.summary}\n")
+    expect result.stderr.lines().filter(line => line.contains("cut short")).map(line => copy line)
+      == expected.cut_short_warnings
   })
 }
 
@@ -616,6 +618,17 @@ test "whatever fails, a part is whole or absent, and is there if it was announce
 
 test "a pipe that fails in the middle of a group keeps the rows that arrived" with scenarios {
   expect_whole_parts(replay: "short_reads(stdin, 1), error(Stdin.read_into, 7, failed(other))")
+}
+
+test "whatever fails, a last row isn't saved without its line ending unless I'm told"
+    with scenarios {
+  with_tool(() => {
+    last_row = each("9", "too large 9")
+    result = simulate(() => split_rows("-l 6", "k\n1\n2\n{last_row}"))
+    if files_in("o").any((path, bytes) => not path.contains("/.") and not bytes.ends_with("\n")) {
+      expect result.stderr.contains(model.cut_short_warning(3))
+    }
+  })
 }
 
 test "a signal saves the whole records that were held, and leaves out a partial one"

@@ -45,7 +45,13 @@ pub data Case {
   is_header_quoted: Bool = false,
 }
 
-pub data Expected { exit_code: Int, stdout: Text, summary: Text, files: Map<Text, List<u8>> }
+pub data Expected {
+  exit_code: Int,
+  stdout: Text,
+  summary: Text,
+  cut_short_warnings: List<Text> = [],
+  files: Map<Text, List<u8>>,
+}
 
 pub fn separator_message(character: Str) -> Text {
   advice = "give --separator to say what is between its cells (--separator , keeps commas)"
@@ -109,6 +115,10 @@ pub fn Case.expected(self) -> Expected {
   for at, record in records {
     path = "o/set-aside/record-{(at + 1).zero_pad(6)}.{@format}"
     if not @fits([record]) { expected.files[path] = @file([record]).bytes }
+  }
+
+  if @format is :csv and records.last() is some(last) and not last.text.ends_with("\n") {
+    expected.cut_short_warnings.push(cut_short_warning(records.size))
   }
 
   aside = records.count(record => not @fits([record]))
