@@ -10,8 +10,6 @@ The spec is silent on these. Each says what the program does until the owner dec
 - **Does a record that is set aside take its group with it?** No. The rest of the group goes into
   the parts, and stays together if it fits in one. The exception is a JSON record whose key, or the
   key's name, is spelled in more bytes than the limit: it counts as keyless, and so ends the group.
-- **Should a last CSV row with no line ending be trusted?** Yes, since many exporters write one. The
-  price is that half a row from an exporter that died is saved as a record. It could get a warning.
 - **Is a part finished as soon as it's exactly full?** No, only when the next record has arrived or
   the run ends. With no `--key` it could go at once, which would matter on a pipe that goes quiet.
 
@@ -26,6 +24,7 @@ The spec is silent on these. Each says what the program does until the owner dec
 7. A run never overwrites my files, and never looks like a success if it left records out.
 8. Unless I give `--separator`, no export whose header has a semicolon, a tab or `|` outside quotes
    is ever split.
+9. If my export's last record is saved without its line ending, I'm told.
 
 ## Other rules
 Parts
@@ -53,6 +52,8 @@ Parts
 
 CSV
 - Rows end in LF or CR LF, and keep their endings. The last row may have none.
+- The warning for a last record with no line feed gives its position, and comes once it has been
+  read, even if the run then fails. A header alone or a partly read row that is left out gets none.
 - A quote is special only at the start of a cell, so `5" pipe` is data. Text after a closing quote is
   damage, unless it's a separator that gets the header refused.
 - The refusal for a missing `--separator` names the first such character, and comes instead of any

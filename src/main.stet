@@ -148,9 +148,19 @@ fn split<S: Scanner>(edit records: Export<S>, take frame: Frame, options: Option
   // None of --limit is held back, which would divide groups and set aside records that fit.
   claim before Splitter.split(splitter, _) { splitter.limit() == options.limit.bytes }
 
+  // CSV, and only CSV, is checked for a last record that was cut short.
+  claim before Splitter.split(splitter, _) {
+    splitter.expects_line_endings == (options.format is :csv)
+  }
+
   output = Output.open(options.out.path(), extension: options.format.name)
-  var splitter =
-    Splitter.new(output, frame, options.limit.bytes, expects_keys: options.key is not none)
+  var splitter = Splitter.new(
+    output,
+    frame,
+    options.limit.bytes,
+    expects_keys: options.key is not none,
+    expects_line_endings: options.format is :csv,
+  )
   splitter.split(edit records) catch e {
     exit = match e {
       InputError(cause) => report(:bad_input, "{cause}")

@@ -13,6 +13,7 @@ pub type Splitter {
   pub readonly records: ProofOnly<List<Record>> = proof_only([]),  // Those records.
   packer: Packer,
   expects_keys: Bool,  // --key was given, and every record so far has had it.
+  pub readonly expects_line_endings: Bool,
 }
   claim @packer.room() >= 1 and @record_count == @records.size
 
@@ -70,7 +71,18 @@ spec fn Splitter.with_rest(self, rest: Found) -> Found {
 pub spec fn Splitter.limit(self) -> Int { @packer.limit }
 
 spec fn Splitter.has_settings_of(self, other: Splitter) -> Bool {
-  @packer.frame == other.packer.frame and @packer.limit == other.packer.limit
+  @packer.frame == other.packer.frame
+    and @packer.limit == other.packer.limit
+    and @expects_line_endings == other.expects_line_endings
+}
+
+// Whether the record at that position has its line ending, needs none or has had its warning.
+spec fn Splitter.has_checked_ending(self, record_number: Int, text: [u8]) -> Bool {
+  not @expects_line_endings or text.last() == '\n' or warn_of_missing_ending(record_number) called
+}
+
+spec fn Splitter.has_checked_endings(self) -> Bool {
+  every at, record in @records { @has_checked_ending(at + 1, record.text) }
 }
 
 pub fn Splitter.new(
@@ -78,11 +90,12 @@ pub fn Splitter.new(
   take frame: Frame,
   limit: Size,
   expects_keys: Bool,
+  expects_line_endings: Bool,
 ) -> Splitter {
   proved require frame.room(limit) >= 1 and output.parts == [] and output.aside_files == []
   claim result.is_ready() and result.records == []
 
-  Splitter { output, packer: Packer.new(frame, limit), expects_keys }
+  Splitter { output, packer: Packer.new(frame, limit), expects_keys, expects_line_endings }
 }
 
 pub fn Splitter.split<S: Scanner>(edit self, edit export: Export<S>) {
@@ -92,6 +105,9 @@ pub fn Splitter.split<S: Scanner>(edit self, edit export: Export<S>) {
   // Whatever stops the run, the records so far are saved, unless it's a part that can't be.
   claim @has_saved_all() or (fails and io.save_new failed _)
   claim if succeeds or fails InputError(_) { @output.announce_error is none }
+
+  // No row is saved without its line ending, unless there's a warning with its number.
+  claim @has_checked_endings()
 
   // What's saved is all of the export's records, or all that come before its damage.
   claim every contents: List<u8> {
@@ -119,6 +135,7 @@ fn Splitter.add_records<S: Scanner>(edit self, edit export: Export<S>) {
   proved require export.is_between_records() and @is_ready() and @records == []
   claim @has_settings_of(old self) and export.name() == old export.name()
   claim if succeeds { export.has_ended() }
+  claim @has_checked_endings()
   claim if fails LostPart(_) { io.save_new failed _ } else { @accounts_for(@records) }
   claim every contents: List<u8> {
     if io.holds(export.name(), contents) {
@@ -132,7 +149,7 @@ fn Splitter.add_records<S: Scanner>(edit self, edit export: Export<S>) {
 
   loop {
     invariant @has_settings_of(old self) and export.name() == old export.name()
-    invariant export.is_between_records() and @is_ready()
+    invariant export.is_between_records() and @is_ready() and @has_checked_endings()
     invariant every contents: List<u8> {
       if io.holds(export.name(), contents) {
         (old export).remaining(contents) == @with_rest(export.remaining(contents))
@@ -156,8 +173,10 @@ fn Splitter.pack(edit self, text: [u8], key: [u8]?) {
   proved require @is_ready() and text.size <= @packer.room()
   claim @has_settings_of(old self) and @records == old @records
   claim if succeeds { @accounts_for(records) and @has_group_of(records) }
+  claim @has_checked_ending(@record_count + 1, text)
 
   if key is none { @warn_of_missing_key() }
+  @check_ending(text.last())
   save_parts(edit @output, @packer.add(text, key))
 }
 
@@ -177,6 +196,18 @@ fn Splitter.warn_of_missing_key(edit self) {
   Log.line("safesplit: record {n} is the first with no --key field, and such records stand alone")
 }
 
+// Only an export's last row can lack its line ending. This comes before the row is saved, so that
+// no later failure can keep the warning back.
+fn Splitter.check_ending(self, last_byte: u8?) {
+  if @expects_line_endings and last_byte != '\n' { warn_of_missing_ending(@record_count + 1) }
+}
+
+fn warn_of_missing_ending(number: Int) {
+  claim Log.line called
+
+  Log.line("safesplit: record {number} has no line ending, so the export may have been cut short")
+}
+
 // The record gets the same frame as a part, so that its file is valid alone too.
 fn Splitter.set_aside<S: Scanner>(edit self, edit export: Export<S>) {
   // What has been read of the record is already too large for a part by itself.
@@ -190,6 +221,7 @@ fn Splitter.set_aside<S: Scanner>(edit self, edit export: Export<S>) {
     export.is_between_records() and @accounts_for(records) and @has_group_of(records)
   }
 
+  claim if succeeds { @has_checked_ending(@record_count + 1, export.text()) }
   claim if fails { @accounts_for(@records) }
   claim every contents: List<u8> {
     if io.holds(export.name(), contents) {
@@ -200,13 +232,13 @@ fn Splitter.set_aside<S: Scanner>(edit self, edit export: Export<S>) {
   }
 
   {
-    var draft = @output.start_draft()
+    var draft = @output.start_draft(), last_byte = export.record.last()
     draft.add(@packer.frame.opening)
     draft.add(export.record)
     while export.is_mid_record {
       invariant export.has_record() and export.name() == old export.name()
       invariant draft.contents == @packer.frame.opening + export.text()
-      invariant export.text().size > @packer.room()
+      invariant export.text().size > @packer.room() and last_byte == export.text().last()
       invariant every contents: List<u8> {
         if io.holds(export.name(), contents) {
           export.remaining_from_latest(contents) == (old export).remaining_from_latest(contents)
@@ -215,8 +247,10 @@ fn Splitter.set_aside<S: Scanner>(edit self, edit export: Export<S>) {
 
       export.next_piece()
       draft.add(export.record)
+      last_byte = export.record.last() else last_byte
     }
 
+    @check_ending(last_byte)
     draft.add(@packer.frame.closing)
     @output.set_aside(@record_count + 1, draft)
   } catch io.Error { reason: :canceled, .. } {
