@@ -442,6 +442,14 @@ test "an --out that is an ordinary file, or is below one, is refused" with scena
   })
 }
 
+test "an --out with a line break is refused, and nothing is created" with scenarios {
+  with_tool(() => {
+    result = run_command("--format csv --limit 100 --out 'x{each("\n", "\r")}y'", "id\n1\n")
+    expect result.exit_code == 2 and result.stdout == "" and result.stderr.contains("--out")
+    expect main_host().edit_disk(disk => disk.files.keys()) == ["orders.csv"]
+  })
+}
+
 test "a folder that can't be written is refused before any record arrives" with scenarios {
   with_tool(() => {
     main_host().run_function(() => file_details.make_folder("o", 0o555))

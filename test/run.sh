@@ -11,4 +11,11 @@ printf '[1, 2, 3]' > export.json
 "$PROGRAM" --format json --limit 5 --out arrays export.json > announced
 test "$(cat $(cat announced))" = '[1,2][3]'
 
+mkdir empty
+status=0
+"$PROGRAM" --format json --limit 5 --out "$(printf 'empty/x\ny')" export.json 2> error || status=$?
+test "$status" = 2
+grep -q -- --out error
+rmdir empty
+
 "$PROGRAM" --help | grep -q -- --limit
