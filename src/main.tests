@@ -4,6 +4,7 @@ import server/scenarios {
   CommandResult, becomes_true, check_concurrent, main_host, read_file, run_command, start_command,
   wait, write_file,
 }
+import shlex
 import system
 import ./model
 
@@ -447,6 +448,28 @@ test "an --out with a line break is refused, and nothing is created" with scenar
     result = run_command("--format csv --limit 100 --out 'x{each("\n", "\r")}y'", "id\n1\n")
     expect result.exit_code == 2 and result.stdout == "" and result.stderr.contains("--out")
     expect main_host().edit_disk(disk => disk.files.keys()) == ["orders.csv"]
+  })
+}
+
+// The last of these would stand for an LF, if it were taken for an escaped byte.
+const odd_characters: List<Text> = ["\r\n", "\u{85}", "\u{2028}", "\u{10fe0a}"]
+
+test "whatever is in --out, each part is announced as one line, which is its path" with scenarios {
+  set_time_limit(120s)
+  with_tool(() => {
+    character = each(List.filled_by(127, at => "{Char(u8(at + 1))}") + odd_characters)
+    out = "x{character}{each("", "y")}"
+    (format, input) = each(("csv", "k\n1\n2\n"), ("json", "[10,20]"))
+    argument = shlex.join([system.decode_file_name(out)])
+    result = run_command("-f {format} -l 4 -o {argument}", input)
+    if result.exit_code == 0 {
+      lines = result.stdout.replace("\r", "\n").lines()
+      expect lines == ["{out}/part-000001.{format}", "{out}/part-000002.{format}"]
+      expect parts(system.decode_file_name(result.stdout)).size == 2
+    } else {
+      expect out.contains("\n") or out.contains("\r")
+      expect result.exit_code == 2 and result.stdout == ""
+    }
   })
 }
 
