@@ -25,6 +25,7 @@ The spec is silent on these. Each says what the program does until the owner dec
 8. Unless I give `--separator`, no export whose header has a semicolon, a tab or `|` outside quotes
    is ever split.
 9. If my export's last record is saved without its line ending, I'm told.
+10. Each part is announced as exactly one line, which is its path.
 
 ## Other rules
 Parts

@@ -12,7 +12,12 @@ pub data Options {
   out: cli.File,          // the folder for the parts
   key: Text?,             // keep consecutive records together if this field is the same
   separator: Separator?,  // what is between CSV cells: one character, or "tab" (default: a comma)
-} where format is :csv or separator is none, "--separator is only for --format csv"
+}
+  where format is :csv or separator is none, "--separator is only for --format csv",
+    is_one_line(out.text()), "--out can't have a line feed or a carriage return"
+
+// Each part's path is announced as one line, and begins with the folder's.
+fn is_one_line(text: Str) -> Bool { not text.has('\n') and not text.has('\r') }
 
 // A format's name is also its files' extension.
 pub type Format = csv | json
