@@ -1,18 +1,5 @@
 # Notes
 
-## Open questions
-The spec is silent on these. Each says what the program does until the owner decides.
-
-- **Is setting a record aside a success?** The run goes on to the end, but exits with 1, so that a
-  script which uploads the parts can't miss that some records aren't in them.
-- **Should a damaged export be split further?** No. After broken quoting or broken JSON, nobody can
-  tell where the next record starts. The run saves the whole records that came before, and stops.
-- **Does a record that is set aside take its group with it?** No. The rest of the group goes into
-  the parts, and stays together if it fits in one. The exception is a JSON record whose key, or the
-  key's name, is spelled in more bytes than the limit: it counts as keyless, and so ends the group.
-- **Is a part finished as soon as it's exactly full?** No, only when the next record has arrived or
-  the run ends. With no `--key` it could go at once, which would matter on a pipe that goes quiet.
-
 ## Rules that must always hold
 1. No part is larger than my limit, counting its header and closing text.
 2. Every record appears exactly once, whole and unchanged, in a part or among those set aside. The
@@ -30,6 +17,12 @@ The spec is silent on these. Each says what the program does until the owner dec
 ## Other rules
 Parts
 - A group that is too large for any part starts a new part, and later groups may share its last one.
+- A part that is exactly full waits for the next record or the end of the run.
+- Setting a record aside doesn't stop the run, but makes it exit with 1, so that a script which
+  uploads the parts can't miss that some records aren't in them.
+- A record that is set aside leaves its group behind. The rest of the group goes into the parts, and
+  stays together if it fits in one. The exception is a JSON record whose key, or the key's name, is
+  spelled in more bytes than the limit: it counts as keyless, and so ends the group.
 - A record that is set aside ends the group before it only if its key is different.
 - A record with no key, such as a short row, is a group by itself. The first that goes in a part
   gets a warning.
@@ -37,6 +30,8 @@ Parts
   by the record's position in the export, which counts from 1 and leaves out the header.
 - A limit that leaves no room after the header or the brackets is refused.
 - An export with no records makes no parts. An input with no header or no array is damaged.
+- Damage stops the run, since nobody can tell where the next record starts after broken quoting or
+  broken JSON. The whole records that came before it are saved.
 - After damage or a signal, a partly read record is left out, and the last group may be incomplete.
 - An `--out` that can't be created, locked or written is refused with exit code 2 before the first
   record is read. If a full or failing disk is the cause, the exit code is 4.
@@ -69,7 +64,8 @@ CSV
 - Keys are compared byte for byte, once their quoting is undone. An empty cell is a key too.
 - `--key` has to name exactly one column, in the export's own encoding.
 - Any encoding that extends ASCII passes through. A UTF-8 byte-order mark is repeated in each part,
-  and a UTF-16 one is refused. So is a header with a NUL byte, which is how UTF-16 shows without one.
+  and a UTF-16 one is refused. So is a header with a NUL byte, which is how UTF-16 usually shows
+  without one.
 
 JSON
 - The input has to be one array of strict JSON in UTF-8. A byte-order mark is dropped.
