@@ -30,6 +30,13 @@ spec fn aside_files(records: [Record], frame: Frame, room: Int) -> [AsideFile] {
     + if last.text.size > room { [file] } else { [] }
 }
 
+proof fn adds_aside_file(records: [Record], record: Record, frame: Frame, room: Int) {
+  require record.text.size > room
+  claim aside_files(records + [record], frame, room)
+    == aside_files(records, frame, room)
+      + [AsideFile { number: records.size + 1, bytes: frame.file([record.text]) }]
+}
+
 // The last record, and those just before it that have its key.
 spec fn last_group(records: [Record]) -> [Record] {
   last = records.last() else return []
@@ -252,11 +259,13 @@ fn Splitter.set_aside<S: Scanner>(edit self, edit export: Export<S>) {
 
     @check_ending(last_byte)
     draft.add(@packer.frame.closing)
+    prove draft.contents == @packer.frame.file([export.text()])
     @output.set_aside(@record_count + 1, draft)
   } catch io.Error { reason: :canceled, .. } {
     fail InputError.interrupted
   }
 
+  proof adds_aside_file(@records, export.latest(), @packer.frame, @packer.room())
   @packer.note_key(export.scanner.key())
 }
 
