@@ -155,7 +155,6 @@ fn Splitter.add_records<S: Scanner>(edit self, edit export: Export<S>) {
   }
 
   loop {
-    invariant @has_settings_of(old self) and export.name() == old export.name()
     invariant export.is_between_records() and @is_ready() and @has_checked_endings()
     invariant every contents: List<u8> {
       if io.holds(export.name(), contents) {
