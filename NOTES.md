@@ -5,7 +5,8 @@
 2. Every record appears exactly once, whole and unchanged, in a part or among those set aside. The
    parts keep the export's order.
 3. A record is set aside only if it wouldn't fit in a part by itself.
-4. An order stays with its items: a group is divided only if it wouldn't fit in an empty part.
+4. An order stays with its items: a group is divided only if it wouldn't fit in an empty part, or if
+   an old part already ends in the middle of it, and then I'm told.
 5. Each part is valid alone: CSV under the export's header, or one JSON array.
 6. I hear of a part as soon as it's finished, and never before all of it is on the disk.
 7. A run never overwrites my files, and never looks like a success if it left records out.
@@ -13,6 +14,11 @@
    is ever split.
 9. If my export's last record is saved without its line ending, I'm told.
 10. Each part is announced as exactly one line, which is its path.
+11. When a resumed run finishes, the folder has each of the export's records exactly once, and no old
+    file has changed.
+12. If every run had `--resume` and the same export and options, then however they were stopped or
+    killed, the finished parts and set-aside files are those of one unbroken run.
+13. If the old files don't match my export, nothing is saved or announced.
 
 ## Other rules
 Parts
@@ -31,20 +37,40 @@ Parts
 - A limit that leaves no room after the header or the brackets is refused.
 - An export with no records makes no parts. An input with no header or no array is damaged.
 - Damage stops the run, since nobody can tell where the next record starts after broken quoting or
-  broken JSON. The whole records that came before it are saved.
-- After damage or a signal, a partly read record is left out, and the last group may be incomplete.
+  broken JSON. Without `--resume`, the whole records that came before it are saved.
+- After damage or a signal, a partly read record is left out. Without `--resume`, the last group may
+  be incomplete.
 - An `--out` that can't be created, locked or written is refused with exit code 2 before the first
   record is read. If a full or failing disk is the cause, the exit code is 4.
 - A folder has an earlier run's output if its set-aside/ isn't empty, or if a name in it is `part-`
   and six or more digits, with any extension.
 - A file that takes the name of a part or a set-aside record during the run is kept, and the run
   stops with exit code 4.
-- If a record can't be set aside, the ones before it still get their part. If a part can't be
-  saved, nothing more is. Either way, the last message counts what was saved.
-- If standard output fails, or stays full for five seconds after a signal, the run saves the records
-  that it holds and stops. Standard error names each part that was saved but not announced.
+- If a record can't be set aside, the ones before it still get their part, unless `--resume` is
+  given. If a part can't be saved, nothing more is. Either way, the last message counts what was saved.
+- If standard output fails, or stays full for five seconds after a signal, the run stops. Without
+  `--resume`, it first saves the records that it holds. Standard error names each part that was saved
+  but not announced, and that includes the old ones that `--announce-from` asks for.
 - A run that is killed may leave a hidden, unfinished file in the folder. Later runs ignore it.
 - Numbers in file names have six digits, and more after 999,999.
+
+Resuming
+- An old part holds the export's next records that fit in a part, byte for byte, and at least one.
+  It needn't be full, but has to be within `--limit`.
+- The old set-aside files are exactly those that this run would write, as far as the last record
+  that any old file holds. The records between the last old part and the last old set-aside record
+  have to fit in one part, or else the next part counts as missing.
+- Earlier output under a name that this run wouldn't give is a mismatch, such as a part in the other
+  format, part-000001.csv.gz or any other file in set-aside/. So is an old file that can't be read.
+- The names are checked first, and then the records in the export's order. The first problem decides
+  the exit code, and a record with damage in it counts as damage and not as a mismatch.
+- A run that stops while matching gives no counts, and says that nothing new was saved.
+- Matching ends at the last record that an old file holds, and doesn't wait for the next.
+- The warnings for a missing line ending and a missing key are given for old records too. The line
+  that says where a record was set aside isn't repeated.
+- The warning that a group continues comes just before the first new part is saved, so a run that
+  stops sooner doesn't give it.
+- A JSON array's last part is finished at its closing bracket, so it's saved even if damage follows.
 
 CSV
 - Rows end in LF or CR LF, and keep their endings. The last row may have none.
