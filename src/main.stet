@@ -160,6 +160,7 @@ fn split<S: Scanner>(edit records: Export<S>, take frame: Frame, options: Option
     options.limit.bytes,
     expects_keys: options.key is not none,
     expects_line_endings: options.format is :csv,
+    is_resuming: options.resume,
   )
   splitter.split(edit records) catch e {
     exit = match e {

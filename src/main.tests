@@ -679,3 +679,64 @@ test "a signal saves the whole records that were held, and leaves out a partial 
     ]
   })
 }
+
+fn resume_orders(options: Str, input: [u8]) -> CommandResult {
+  split_rows("--limit 23 --key order --resume {options}", input)
+}
+
+test "with --resume and no old files, a run that finishes is like any other" with scenarios {
+  with_tool(() => {
+    if each(false, true) { write_file("o/readme.txt", "mine") }
+    expect resume_orders("", orders) == CommandResult {
+      stdout: "o/part-000001.csv\no/part-000002.csv\no/part-000003.csv\n",
+      stderr: "safesplit: 4 records in 3 parts, 0 set aside\n",
+    }
+  })
+}
+
+test "with --resume, damage doesn't save the unfinished part" with scenarios {
+  with_tool(() => {
+    result = resume_orders("", "{orders}3,\"ca")
+    expect result.exit_code == 3 and result.stdout == "o/part-000001.csv\no/part-000002.csv\n"
+    expect files_in("o").size == 2
+    expect result.stderr.ends_with("stopped early, after 3 records in 2 parts, 0 set aside\n")
+  })
+}
+
+test "with --resume, a signal doesn't save the unfinished part" with scenarios {
+  with_tool(() => {
+    process = start_command("-f csv -o o -l 6 --resume")
+    process.type_text("k\n1\n2\n3\n")
+    wait(1s)
+    process.signal(each(:int, :term, :hup))
+    if each(false, true) { process.close_input() }
+    expect process.wait_for_exit(1s) is some(code) and code > 128
+    expect files_in("o").keys() == ["o/part-000001.csv"]
+    expect process.stderr().ends_with("stopped early, after 2 records in 1 part, 0 set aside\n")
+  })
+}
+
+test "with --resume, a reader that goes away doesn't save the unfinished part" with scenarios {
+  with_tool(() => {
+    process = start_command("-f csv -l 23 -k order -o o --resume orders.csv")
+    process.close_output()
+    expect process.wait_for_exit(1m) == 4 and files_in("o").keys() == ["o/part-000001.csv"]
+    expect process.stderr().ends_with("stopped early, after 1 record in 1 part, 0 set aside\n")
+  })
+}
+
+test "with --resume, a record that can't be set aside doesn't save the unfinished part"
+    with scenarios {
+  with_tool(() => {
+    main_host().edit_disk(disk => { disk.free_bytes = 10_000 })
+    result = split_rows("-l 99 --resume", "k\n1\n2\n{"x".repeat(20_000)}\n3\n")
+    expect result.exit_code == 4 and files_in("o").is_empty()
+  })
+}
+
+test "with --resume, a JSON array's last part is still finished at its bracket" with scenarios {
+  with_tool(() => {
+    result = split_elements("-l 99 --resume", "[1,2] x")
+    expect result.exit_code == 3 and parts(result.stdout) == ["[1,2]"]
+  })
+}

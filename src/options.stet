@@ -12,6 +12,7 @@ pub data Options {
   out: cli.File,          // the folder for the parts
   key: Text?,             // keep consecutive records together if this field is the same
   separator: Separator?,  // what is between CSV cells: one character, or "tab" (default: a comma)
+  resume: Bool,           // carry on after the folder's old files, and save no unfinished part
 }
   where format is :csv or separator is none, "--separator is only for --format csv",
     is_one_line(out.text()), "--out can't have a line feed or a carriage return"

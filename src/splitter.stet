@@ -14,6 +14,7 @@ pub type Splitter {
   packer: Packer,
   expects_keys: Bool,  // --key was given, and every record so far has had it.
   pub readonly expects_line_endings: Bool,
+  pub readonly is_resuming: Bool,
 }
   claim @packer.room() >= 1 and @record_count == @records.size
 
@@ -81,6 +82,7 @@ spec fn Splitter.has_settings_of(self, other: Splitter) -> Bool {
   @packer.frame == other.packer.frame
     and @packer.limit == other.packer.limit
     and @expects_line_endings == other.expects_line_endings
+    and @is_resuming == other.is_resuming
 }
 
 // Whether the record at that position has its line ending, needs none or has had its warning.
@@ -98,19 +100,28 @@ pub fn Splitter.new(
   limit: Size,
   expects_keys: Bool,
   expects_line_endings: Bool,
+  is_resuming: Bool,
 ) -> Splitter {
   proved require frame.room(limit) >= 1 and output.parts == [] and output.aside_files == []
   claim result.is_ready() and result.records == []
 
-  Splitter { output, packer: Packer.new(frame, limit), expects_keys, expects_line_endings }
+  packer = Packer.new(frame, limit)
+  Splitter { output, packer, expects_keys, expects_line_endings, is_resuming }
 }
 
 pub fn Splitter.split<S: Scanner>(edit self, edit export: Export<S>) {
   proved require export.is_between_records() and @is_ready() and @records == []
   claim @has_settings_of(old self)
 
-  // Whatever stops the run, the records so far are saved, unless it's a part that can't be.
-  claim @has_saved_all() or (fails and io.save_new failed _)
+  // Whatever stops a run without --resume, the records so far are saved, unless it's a part that
+  // can't be.
+  claim @has_saved_all() or (fails and (@is_resuming or io.save_new failed _))
+
+  // With --resume, the open part is saved only once the export has no more records.
+  claim before Splitter.save_last_part(_) {
+    not old @is_resuming or Splitter.add_records returned _
+  }
+
   claim if succeeds or fails InputError(_) { @output.announce_error is none }
 
   // No row is saved without its line ending, unless there's a warning with its number.
@@ -128,8 +139,9 @@ pub fn Splitter.split<S: Scanner>(edit self, edit export: Export<S>) {
   }
 
   // A pipe can't be read again, so the records that arrived whole are saved whatever follows them.
+  // But --resume promises to supply them again, and a short part would shift all the later ones.
   @add_records(edit export) catch e {
-    if e is not LostPart(_) { @save_last_part() }
+    if e is not LostPart(_) and not @is_resuming { @save_last_part() }
     fail e
   }
 
