@@ -8,6 +8,7 @@ import ./draft
 import ./export { Export, InputError }
 import ./frame { Frame }
 import ./json_scanner { JsonScanner }
+import ./layout { Layout }
 import ./options { Options }
 import ./output { BadFolder, LostPart, Output }
 import ./scanning { Scanner }
@@ -153,7 +154,7 @@ fn split<S: Scanner>(edit records: Export<S>, take frame: Frame, options: Option
     splitter.expects_line_endings == (options.format is :csv)
   }
 
-  output = Output.open(options.out.path(), extension: options.format.name)
+  output = Output.open(Layout { folder: options.out.path(), extension: options.format.name })
   var splitter = Splitter.new(
     output,
     frame,
@@ -169,17 +170,11 @@ fn split<S: Scanner>(edit records: Export<S>, take frame: Frame, options: Option
       io.Error(cause) => report_failed_write(cause)
     }
 
-    return report(exit, "stopped early, after {summary(splitter.output)}")
+    return report(exit, "stopped early, after {splitter.output.summary()}")
   }
 
   exit: Exit = if splitter.output.set_aside_count > 0 { :set_aside } else { :success }
-  report(exit, summary(splitter.output))
-}
-
-fn summary(output: Output) -> LogLine {
-  records = system.unquoted_line(output.records_in_parts.with_noun("record", "records"))
-  parts = system.unquoted_line(output.part_count.with_noun("part", "parts"))
-  "{records} in {parts}, {output.set_aside_count} set aside"
+  report(exit, splitter.output.summary())
 }
 
 fn run(options: Options) -> Exit {

@@ -4,11 +4,8 @@ import io
 import system
 import tasks
 import ./draft { Draft }
+import ./layout { Layout, is_part_name, set_aside_name }
 import ./packer { Part }
-
-const part_prefix = "part-"
-const set_aside_folder = "set-aside"
-const number_width = 6
 
 // How long a path may wait for its reader after a signal.
 const patience = 5s
@@ -18,11 +15,10 @@ pub spec data AsideFile { number: Int, bytes: List<u8> }
 
 // `parts` and `aside_files` exist only for the claims, and list what has been saved.
 pub type Output {
-  folder: Path,
-  extension: Text,
+  pub readonly layout: Layout,
   _lock: io.Lock,
   pub readonly part_count: Size = 0,
-  pub readonly records_in_parts: Size = 0,
+  records_in_parts: Size = 0,
   pub readonly set_aside_count: Size = 0,
   pub readonly announce_error: io.Error? = none,  // Nothing is announced after one.
   pub readonly parts: ProofOnly<List<Part>> = proof_only([]),
@@ -45,44 +41,44 @@ pub BadFolder is Shown {
   }
 }
 
-pub fn Output.open(folder: Path, extension: Str) -> Output {
+pub fn Output.open(take layout: Layout) -> Output {
   claim if succeeds { result.parts == [] and result.aside_files == [] }
 
-  lock = reserve(folder) catch io.Error(e) {
+  lock = reserve(layout) catch io.Error(e) {
     // A disk that is full or failing says nothing about the choice of folder.
     if e.reason is :full | :other | :canceled { fail e }
     fail BadFolder.unusable(e)
   }
 
-  Output { folder, extension, _lock: lock }
+  Output { layout, _lock: lock }
 }
 
 // The parts of two runs in one folder would pass for a single export.
-fn reserve(folder: Path) -> io.Lock {
-  io.make_folders(folder)
-  lock = io.lock("{folder}/", wait: 0s) catch io.Error { reason: :busy, .. } {
+fn reserve(layout: Layout) -> io.Lock {
+  io.make_folders(layout.folder)
+  lock = io.lock("{layout.folder}/", wait: 0s) catch io.Error { reason: :busy, .. } {
     fail BadFolder.in_use
   }
 
-  if has_output(folder) { fail BadFolder.has_old_output }
+  if has_output(layout) { fail BadFolder.has_old_output }
 
   // Finds out that the folder is read-only before a part's worth of the pipe has been used up.
-  trial = Draft.create(folder)
+  trial = Draft.create(layout.folder)
   _ = take trial
   lock
 }
 
 // A run that fails to save its first large record can leave set-aside/ empty.
-fn has_output(folder: Path) -> Bool {
-  names = io.list_names(folder)
+fn has_output(layout: Layout) -> Bool {
+  names = io.list_names(layout.folder)
   if names.any(name => is_part_name(name)) { return true }
-  names.has(set_aside_folder) and not io.list_names("{folder}/{set_aside_folder}").is_empty()
+  names.has(set_aside_name) and not io.list_names(layout.set_aside_folder()).is_empty()
 }
 
-fn is_part_name(name: Str) -> Bool {
-  (stem, _) = name.cut('.')
-  number = stem.strip_prefix(part_prefix) else return false
-  number.size >= number_width and number.bytes.all(byte => byte.is_digit())
+pub fn Output.summary(self) -> LogLine {
+  records = system.unquoted_line(@records_in_parts.with_noun("record", "records"))
+  parts = system.unquoted_line(@part_count.with_noun("part", "parts"))
+  "{records} in {parts}, {@set_aside_count} set aside"
 }
 
 // It doesn't fail for lack of a reader, since there may be more records in hand to save. That's
@@ -97,7 +93,7 @@ pub fn Output.save_part(edit self, part: Part) {
 
   claim @aside_files == old @aside_files
 
-  path: Path = "{@folder}/{part_prefix}{(@part_count + 1).zero_pad(number_width)}.{@extension}"
+  path = @layout.part_path(@part_count + 1)
 
   // A signal mustn't stop this, since the part's records can't be read again.
   tasks.uncanceled(forever, () => io.save_new(path, part.bytes)) catch cause {
@@ -135,7 +131,7 @@ pub fn Output.check_announcements(self) {
 }
 
 // Starts the file of a record that is set aside.
-pub fn Output.start_draft(self) -> Draft { Draft.create(@folder) }
+pub fn Output.start_draft(self) -> Draft { Draft.create(@layout.folder) }
 
 pub fn Output.set_aside(edit self, record_number: Int, take draft: Draft) {
   spec file = AsideFile { number: record_number, bytes: (old draft).contents }
@@ -148,9 +144,8 @@ pub fn Output.set_aside(edit self, record_number: Int, take draft: Draft) {
   claim if fails { @aside_files == old @aside_files }
   claim @parts == old @parts
 
-  folder: Path = "{@folder}/{set_aside_folder}"
-  path: Path = "{folder}/record-{record_number.zero_pad(number_width)}.{@extension}"
-  if @set_aside_count == 0 { io.make_folders(folder) }
+  path = @layout.set_aside_path(record_number)
+  if @set_aside_count == 0 { io.make_folders(@layout.set_aside_folder()) }
   draft.save_new(path)
   @set_aside_count += 1
   @aside_files = proof_only(@aside_files + [file])

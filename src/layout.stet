@@ -1,0 +1,27 @@
+// The names of the files in the output folder.
+
+const part_prefix = "part-"
+const set_aside_prefix = "record-"
+pub const set_aside_name = "set-aside"
+const number_width = 6
+
+pub data Layout { folder: Path, extension: Text }
+
+pub fn Layout.part_path(self, number: Int) -> Path { "{@folder}/{@file_name(part_prefix, number)}" }
+
+pub fn Layout.set_aside_folder(self) -> Path { "{@folder}/{set_aside_name}" }
+
+pub fn Layout.set_aside_path(self, record_number: Int) -> Path {
+  "{@set_aside_folder()}/{@file_name(set_aside_prefix, record_number)}"
+}
+
+fn Layout.file_name(self, prefix: Str, number: Int) -> Text {
+  "{prefix}{number.zero_pad(number_width)}.{@extension}"
+}
+
+// Whether some run may have made it, whatever its format or whatever an uploader added to its name.
+pub fn is_part_name(name: Str) -> Bool {
+  (stem, _) = name.cut('.')
+  number = stem.strip_prefix(part_prefix) else return false
+  number.size >= number_width and number.bytes.all(byte => byte.is_digit())
+}
