@@ -19,6 +19,16 @@ fn Layout.file_name(self, prefix: Str, number: Int) -> Text {
   "{prefix}{number.zero_pad(number_width)}.{@extension}"
 }
 
+// Returns none unless it's exactly the name that this run would give a part.
+pub fn Layout.part_number(self, name: Str) -> Size? { @number_in(name, part_prefix) }
+
+fn Layout.number_in(self, name: Str, prefix: Str) -> Size? {
+  (stem, _) = name.cut('.')
+  digits = try stem.strip_prefix(prefix)
+  number = try Size.of(try digits.to_int())
+  if number >= 1 and name == @file_name(prefix, number) { number } else { none }
+}
+
 // Whether some run may have made it, whatever its format or whatever an uploader added to its name.
 pub fn is_part_name(name: Str) -> Bool {
   (stem, _) = name.cut('.')

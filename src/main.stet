@@ -9,6 +9,7 @@ import ./export { Export, InputError }
 import ./frame { Frame }
 import ./json_scanner { JsonScanner }
 import ./layout { Layout }
+import ./old_files { Mismatch }
 import ./options { Options }
 import ./output { BadFolder, LostPart, Output }
 import ./scanning { Scanner }
@@ -70,6 +71,8 @@ fn report(exit: Exit, message: LogLine) -> Exit {
 fn report_failed_write(cause: io.Error) -> Exit {
   report(:bad_output, "can't write {cause}, so the output is incomplete")
 }
+
+fn report_mismatch(mismatch: Mismatch) -> Exit { report(:refused, "can't resume: {mismatch}") }
 
 fn split_export(options: Options) -> Exit {
   match options.format {
@@ -154,7 +157,8 @@ fn split<S: Scanner>(edit records: Export<S>, take frame: Frame, options: Option
     splitter.expects_line_endings == (options.format is :csv)
   }
 
-  output = Output.open(Layout { folder: options.out.path(), extension: options.format.name })
+  layout = Layout { folder: options.out.path(), extension: options.format.name }
+  output = Output.open(layout, is_resuming: options.resume)
   var splitter = Splitter.new(
     output,
     frame,
@@ -165,9 +169,15 @@ fn split<S: Scanner>(edit records: Export<S>, take frame: Frame, options: Option
   )
   splitter.split(edit records) catch e {
     exit = match e {
+      Mismatch(mismatch) => return report_mismatch(mismatch)
       InputError(cause) => report(:bad_input, "{cause}")
       LostPart(lost) => report_failed_write(lost.cause)
       io.Error(cause) => report_failed_write(cause)
+    }
+
+    // The counts would leave out the old files that are still to be matched.
+    if not splitter.output.has_matched() {
+      return report(exit, "stopped early, while matching the old files, so nothing new was saved")
     }
 
     return report(exit, "stopped early, after {splitter.output.summary()}")
@@ -182,6 +192,7 @@ fn run(options: Options) -> Exit {
     match e {
       Refusal(refusal) => report(:refused, refusal.message)
       BadFolder(reason) => report(:refused, "{reason}")
+      Mismatch(mismatch) => report_mismatch(mismatch)
       InputError(cause) => report(:bad_input, "{cause}")
       io.Error(cause) => report_failed_write(cause)
     }

@@ -740,3 +740,159 @@ test "with --resume, a JSON array's last part is still finished at its bracket" 
     expect result.exit_code == 3 and parts(result.stdout) == ["[1,2]"]
   })
 }
+
+const more_orders = "{orders}3,cap\n4,box\n"
+
+fn mismatch(message: Str) -> CommandResult { failure(2, "can't resume: {message}") }
+
+test "a stopped run is resumed after its last part, and a finished one saves nothing"
+    with scenarios {
+  with_tool(() => {
+    _ = resume_orders("", "{orders}3,\"ca")
+    result = resume_orders("", more_orders)
+    expect result == CommandResult {
+      stdout: "o/part-000003.csv\no/part-000004.csv\n",
+      stderr: """
+        safesplit: resuming after 3 records in 2 parts, 0 set aside
+        safesplit: 6 records in 4 parts, 0 set aside
+
+        """,
+    }
+
+    expect parts(result.stdout) == ["order,item\n3,pad\n3,cap\n", "order,item\n4,box\n"]
+    finished = files_in("o")
+    again = resume_orders("", more_orders)
+    expect again.exit_code == 0 and again.stdout == "" and files_in("o") == finished
+  })
+}
+
+test "a part that differs from the export is named, and nothing is saved" with scenarios {
+  with_tool(() => {
+    _ = resume_orders("", more_orders)
+    before = files_in("o")
+    expect resume_orders("", "{more_orders.replace("nib", each("nub", "ni", "nibs"))}5,ink\n")
+      == mismatch("\"o/part-000002.csv\" doesn't match the export")
+    expect files_in("o") == before
+  })
+}
+
+test "a CSV part has to be the header and some whole rows" with scenarios {
+  with_tool(() => {
+    write_file(
+      "o/part-000001.csv",
+      each(
+        "id,amount\n1,1250\n2,12",
+        "id,amount\n1,1250\n2,1275",
+        "id,amount\n1,1250\n\n",
+        "id,amount\n2,1275\n",
+        "id,Amount\n1,1250\n",
+        "\u{feff}id,amount\n1,1250\n",
+        "id,amount\n",
+        "",
+      ),
+    )
+
+    expect split_rows("-l 100 --resume", "id,amount\n1,1250\n2,1275\n3,9\n")
+      == mismatch("\"o/part-000001.csv\" doesn't match the export")
+  })
+}
+
+test "a JSON part has to be some whole elements, with just brackets and commas" with scenarios {
+  with_tool(() => {
+    write_file("o/part-000001.json", each("[1,2]", "[1,234]", "[1, 23]", "[1,23", "[1,23]\n", "[]"))
+    expect split_elements("-l 99 --resume", "[1, 23, 4]")
+      == mismatch("\"o/part-000001.json\" doesn't match the export")
+  })
+}
+
+test "old parts needn't be full, but have to be within the limit" with scenarios {
+  with_tool(() => {
+    write_file("o/part-000001.json", "[1]")
+    write_file("o/part-000002.json", "[2,3]")
+    expect split_elements("-l 4 --resume", "[1,2,3,4]")
+      == mismatch("\"o/part-000002.json\" is larger than --limit")
+    expect parts(split_elements("-l {each(5, 99)} --resume", "[1,2,3,4,5]").stdout) == ["[4,5]"]
+  })
+}
+
+test "old parts are numbered from 1 without a gap" with scenarios {
+  with_tool(() => {
+    _ = resume_orders("", more_orders)
+    path = "o/part-00000{each(1..=3)}.csv"
+    main_host().edit_disk(disk => { _ = disk.files.swap_remove(path) })
+    expect resume_orders("", more_orders) == mismatch("\"{path}\" is missing")
+  })
+}
+
+test "a part under a name that this run wouldn't give is a mismatch" with scenarios {
+  with_tool(() => {
+    ending = each("000001.json", "000001.csv.gz", "000001", "0000001.csv", "000000.csv")
+    path = each("o/part-{ending}", "o/part-{"9".repeat(30)}.csv")
+    write_file(path, "order,item\n1,pen\n")
+    expect resume_orders("", orders)
+      == mismatch("\"{path}\" isn't a file that this run would write")
+  })
+}
+
+test "an old part that is a folder, or can't be read, is a mismatch" with scenarios {
+  with_tool(() => {
+    write_file("o/part-000001.json/inside", "[1]")
+    expect split_elements("-l 9 --resume", "[1]")
+      == mismatch("\"o/part-000001.json\" isn't a file that this run would write")
+    write_file("p/part-000001.json", "[1]")
+    main_host().run_function(() => file_details.chmod("p/part-000001.json", 0o200))
+    expect run_command("-f json -l 9 -o p --resume", "[1]")
+      == mismatch("can't read \"p/part-000001.json\": access is denied")
+  })
+}
+
+test "an export that ends too soon is a mismatch" with scenarios {
+  with_tool(() => {
+    _ = resume_orders("", orders)
+    expect resume_orders("", each("order,item\n1,pen\n", "order,item\n1,pen\n2,ink\n"))
+      == mismatch("\"o/part-000002.csv\" doesn't match, since the export ends too soon")
+  })
+}
+
+test "damage while matching exits with 3, unless a mismatch comes first" with scenarios {
+  with_tool(() => {
+    _ = resume_orders("", orders)
+    before = files_in("o")
+    result = resume_orders("", "order,item\n1,pen\n2,ink\n2,\"ni")
+    expect result.exit_code == 3 and result.stdout == "" and files_in("o") == before
+    expect result.stderr.lines() == [
+      "safesplit: at byte 28: the input ends inside a quoted cell",
+      "safesplit: stopped early, while matching the old files, so nothing new was saved",
+    ]
+
+    expect resume_orders("", "order,item\n1,pen\n2,ilk\n2,\"ni").exit_code == 2
+  })
+}
+
+test "a signal while matching saves nothing" with scenarios {
+  with_tool(() => {
+    write_file("o/part-000001.json", "[1,2]")
+    process = start_command("-f json -o o -l 9 --resume")
+    process.type_text("[1,")
+    wait(1s)
+    process.signal(:term)
+    expect process.wait_for_exit(1s) == 143 and files_in("o").size == 1
+  })
+}
+
+test "old records get their warnings too, and positions count from the export's start"
+    with scenarios {
+  with_tool(() => {
+    write_file("o/part-000001.csv", "v,k\n1,a\n2\n3,b")
+    expect split_rows("-l 99 -k k --resume", "v,k\n1,a\n2\n3,b").stderr.lines() == [
+      "safesplit: record 2 is the first with no --key field, and such records stand alone",
+      model.cut_short_warning(3),
+      "safesplit: resuming after 3 records in 1 part, 0 set aside",
+      "safesplit: 3 records in 1 part, 0 set aside",
+    ]
+
+    write_file("p/part-000001.json", "[1]")
+    expect run_command("-f json -l 5 -o p --resume", `[1,"too large"]`).exit_code == 1
+    expect read_file("p/set-aside/record-000002.json") == `["too large"]`
+  })
+}

@@ -5,6 +5,7 @@ import system
 import tasks
 import ./draft { Draft }
 import ./layout { Layout, is_part_name, set_aside_name }
+import ./old_files { OldFiles }
 import ./packer { Part }
 
 // How long a path may wait for its reader after a signal.
@@ -13,10 +14,12 @@ const patience = 5s
 // A file in set-aside/, with the record's position in the export.
 pub spec data AsideFile { number: Int, bytes: List<u8> }
 
-// `parts` and `aside_files` exist only for the claims, and list what has been saved.
+// The counts cover the old files that have matched, and then those that this run has saved. `parts`
+// and `aside_files` exist only for the claims, and list the same files.
 pub type Output {
   pub readonly layout: Layout,
   _lock: io.Lock,
+  pub readonly old_files: OldFiles,
   pub readonly part_count: Size = 0,
   records_in_parts: Size = 0,
   pub readonly set_aside_count: Size = 0,
@@ -41,31 +44,37 @@ pub BadFolder is Shown {
   }
 }
 
-pub fn Output.open(take layout: Layout) -> Output {
+pub fn Output.open(take layout: Layout, is_resuming: Bool) -> Output {
   claim if succeeds { result.parts == [] and result.aside_files == [] }
 
-  lock = reserve(layout) catch io.Error(e) {
+  (lock, old_files) = reserve(layout, is_resuming) catch io.Error(e) {
     // A disk that is full or failing says nothing about the choice of folder.
     if e.reason is :full | :other | :canceled { fail e }
     fail BadFolder.unusable(e)
   }
 
-  Output { layout, _lock: lock }
+  Output { layout, _lock: lock, old_files }
 }
 
 // The parts of two runs in one folder would pass for a single export.
-fn reserve(layout: Layout) -> io.Lock {
+fn reserve(layout: Layout, is_resuming: Bool) -> (io.Lock, OldFiles) {
   io.make_folders(layout.folder)
   lock = io.lock("{layout.folder}/", wait: 0s) catch io.Error { reason: :busy, .. } {
     fail BadFolder.in_use
   }
 
-  if has_output(layout) { fail BadFolder.has_old_output }
+  if not is_resuming and has_output(layout) { fail BadFolder.has_old_output }
+  if is_resuming and has_set_aside(layout) { fail BadFolder.has_old_output }
+  old_files = if is_resuming { OldFiles.find(layout) } else { OldFiles {} }
 
   // Finds out that the folder is read-only before a part's worth of the pipe has been used up.
   trial = Draft.create(layout.folder)
   _ = take trial
-  lock
+  (lock, old_files)
+}
+
+fn has_set_aside(layout: Layout) -> Bool {
+  io.exists(layout.set_aside_folder()) and not io.list_names(layout.set_aside_folder()).is_empty()
 }
 
 // A run that fails to save its first large record can leave set-aside/ empty.
@@ -81,6 +90,20 @@ pub fn Output.summary(self) -> LogLine {
   "{records} in {parts}, {@set_aside_count} set aside"
 }
 
+pub fn Output.has_unmatched_part(self) -> Bool { @part_count < @old_files.part_count }
+
+// Until this is true, nothing may be saved or announced.
+pub fn Output.has_matched(self) -> Bool { not @has_unmatched_part() }
+
+pub fn Output.next_part_path(self) -> Path { @layout.part_path(@part_count + 1) }
+
+// Counts a part that is in the folder, under the next number.
+pub fn Output.count_part(edit self, part: Part) {
+  @part_count += 1
+  @records_in_parts += part.record_count
+  @parts = proof_only(@parts + [part])
+}
+
 // It doesn't fail for lack of a reader, since there may be more records in hand to save. That's
 // left to `check_announcements`.
 pub fn Output.save_part(edit self, part: Part) {
@@ -93,16 +116,14 @@ pub fn Output.save_part(edit self, part: Part) {
 
   claim @aside_files == old @aside_files
 
-  path = @layout.part_path(@part_count + 1)
+  path = @next_part_path()
 
   // A signal mustn't stop this, since the part's records can't be read again.
   tasks.uncanceled(forever, () => io.save_new(path, part.bytes)) catch cause {
     fail LostPart { cause }
   }
 
-  @part_count += 1
-  @records_in_parts += part.record_count
-  @parts = proof_only(@parts + [part])
+  @count_part(part)
   if @announce_error is none {
     announce(path) catch e { @announce_error = e }
   }

@@ -101,7 +101,7 @@ pub fn Packer.finish(edit self) -> Part? {
   take_part(@frame, edit @earlier)
 }
 
-fn Packer.has_room_for(self, record: [u8]) -> Bool {
+pub fn Packer.has_room_for(self, record: [u8]) -> Bool {
   claim result == @fits(@held() + [record])
 
   size_before(@earlier) + size_before(@newest) + record.size <= @room()

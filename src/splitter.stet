@@ -1,7 +1,10 @@
 // Sends each record of an export to a part, or sets it aside.
+part matching
+
 import io
 import ./export { Export, InputError }
 import ./frame { Frame }
+import ./old_files { Mismatch, OldFile }
 import ./output { AsideFile, LostPart, Output }
 import ./packer { Packer, Part }
 import ./rules { Found, Record }
@@ -137,6 +140,8 @@ pub fn Splitter.split<S: Scanner>(edit self, edit export: Export<S>) {
         })
     }
   }
+
+  @match_old_files(edit export)
 
   // A pipe can't be read again, so the records that arrived whole are saved whatever follows them.
   // But --resume promises to supply them again, and a short part would shift all the later ones.

@@ -1,0 +1,104 @@
+// The files that earlier runs left in the output folder.
+import io
+import unix { FileInfo }
+import ./layout { Layout, is_part_name }
+
+// Why the run can't carry on after the old files.
+pub type Mismatch =
+  | missing(Path)
+  | stray(Path)
+  | over_limit(Path)
+  | differs(Path)
+  | past_the_end(Path)
+  | unreadable(io.Error)
+
+pub Mismatch is Shown {
+  fn text(self) -> LogLine {
+    match self {
+      :missing(path) => "{path} is missing"
+      :stray(path) => "{path} isn't a file that this run would write"
+      :over_limit(path) => "{path} is larger than --limit"
+      :differs(path) => "{path} doesn't match the export"
+      :past_the_end(path) => "{path} doesn't match, since the export ends too soon"
+      :unreadable(e) => "can't read {e}"
+    }
+  }
+}
+
+pub data OldFiles { part_count: Size = 0 }
+
+// Checks the files' names. Their contents are compared as the export is read.
+pub fn OldFiles.find(layout: Layout) -> OldFiles {
+  var part_numbers = List<Size>()
+  each_name(layout.folder, name => {
+    if is_part_name(name) {
+      number = layout.part_number(name) else fail Mismatch.stray("{layout.folder}/{name}")
+      part_numbers.push(number)
+    }
+  })
+
+  part_numbers.sort()
+  for at, number in part_numbers {
+    if number != at + 1 { fail Mismatch.missing(layout.part_path(at + 1)) }
+  }
+
+  OldFiles { part_count: part_numbers.size }
+}
+
+pub fn OldFiles.is_empty(self) -> Bool { @part_count == 0 }
+
+// `io.list_names` would hold all the names at once, and their number grows with the export.
+fn each_name(path: Path, visit: fn(Str) fails Mismatch) {
+  folder = io.open(path)
+  loop {
+    entries = match FileInfo.read_names(folder.handle, start: false) {
+      :ok(batch) => batch
+      :failed(reason) => fail folder.error(reason)
+    }
+
+    if entries.is_empty() { return }
+    for entry in entries { visit(entry.text()) }
+  }
+}
+
+const read_size = 65_536
+
+// An old file, which is compared a piece at a time with what this run would write.
+pub type OldFile {
+  pub readonly path: Path,
+  pub readonly size: Size,
+  pub readonly has_difference: Bool = false,
+  matched_size: Size = 0,
+  file: io.File,
+  buffer: List<u8> = [],
+  buffer_offset: Size = 0,  // Where in the file the buffer's bytes are from.
+}
+
+pub fn OldFile.open(path: Path) -> OldFile {
+  file = io.open(path)
+  if file.stat().kind is not :file { fail Mismatch.stray(path) }
+  OldFile { path, size: file.size(), file }
+}
+
+pub fn OldFile.unmatched_size(self) -> Int { @size - @matched_size }
+
+pub fn OldFile.compare(edit self, piece: [u8]) {
+  if piece.size > @unmatched_size() { @has_difference = true }
+  if @has_difference { return }
+  if @matched_size + piece.size > @buffer_offset + @buffer.size {
+    size = min(max(piece.size, read_size), @unmatched_size())
+    @buffer = @file.read_exact(@matched_size, size) else fail @file.error(:changed)
+    @buffer_offset = @matched_size
+  }
+
+  if @buffer[@matched_size - @buffer_offset..].starts_with(piece) {
+    @matched_size += piece.size
+  } else {
+    @has_difference = true
+  }
+}
+
+// Fails unless the file is just the pieces that it was compared with.
+pub fn OldFile.finish(self) {
+  if @has_difference or @unmatched_size() > 0 { fail Mismatch.differs(@path) }
+}
