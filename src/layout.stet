@@ -22,6 +22,9 @@ fn Layout.file_name(self, prefix: Str, number: Int) -> Text {
 // Returns none unless it's exactly the name that this run would give a part.
 pub fn Layout.part_number(self, name: Str) -> Size? { @number_in(name, part_prefix) }
 
+// The same for a set-aside record.
+pub fn Layout.record_number(self, name: Str) -> Size? { @number_in(name, set_aside_prefix) }
+
 fn Layout.number_in(self, name: Str, prefix: Str) -> Size? {
   (stem, _) = name.cut('.')
   digits = try stem.strip_prefix(prefix)

@@ -896,3 +896,96 @@ test "old records get their warnings too, and positions count from the export's 
     expect read_file("p/set-aside/record-000002.json") == `["too large"]`
   })
 }
+
+const numbers_and_text = `[1, 2, 3, "far too large", 4, 5]`
+
+fn resume_numbers(input: Str) -> CommandResult { split_elements("--limit 5 --resume", input) }
+
+test "the records before an old set-aside one go in a new part, and the run exits with 1"
+    with scenarios {
+  with_tool(() => {
+    write_file("o/part-000001.json", "[1,2]")
+    write_file("o/set-aside/record-000004.json", `["far too large"]`)
+    result = resume_numbers(numbers_and_text)
+    expect result == CommandResult {
+      exit_code: 1,
+      stdout: "o/part-000002.json\no/part-000003.json\n",
+      stderr: """
+        safesplit: resuming after 2 records in 1 part, 1 set aside
+        safesplit: 5 records in 3 parts, 1 set aside
+
+        """,
+    }
+
+    expect parts(result.stdout) == ["[3,4]", "[5]"]
+    expect resume_numbers(numbers_and_text).exit_code == 1 and files_in("o").size == 4
+  })
+}
+
+test "a part is missing if the records before an old set-aside one wouldn't fit in one"
+    with scenarios {
+  with_tool(() => {
+    write_file("o/set-aside/record-000004.json", `["far too large"]`)
+    expect resume_numbers(numbers_and_text) == mismatch("\"o/part-000001.json\" is missing")
+    expect files_in("o").size == 1
+  })
+}
+
+test "an old set-aside file has to be just what this run would write" with scenarios {
+  with_tool(() => {
+    path = "o/set-aside/record-000002.json"
+    write_file(path, each(`["far too small"]`, `["far too large"`, `["far too large"] `, ""))
+    expect resume_numbers(`[1, "far too large"]`) == mismatch("\"{path}\" doesn't match the export")
+    expect resume_numbers("[1]")
+      == mismatch("\"{path}\" doesn't match, since the export ends too soon")
+  })
+}
+
+test "set-aside/ can't have a record that fits, or any other file" with scenarios {
+  with_tool(() => {
+    write_file("o/part-000001.json", "[1]")
+    name =
+      each("record-000001.json", "record-000002.json", "record-2.json", "record-000004.csv", "x")
+    path = "o/set-aside/{name}"
+    write_file(path, "[2]")
+    expect resume_numbers(numbers_and_text)
+      == mismatch("\"{path}\" isn't a file that this run would write")
+  })
+}
+
+test "a set-aside record can't be missing before the last record of an old file" with scenarios {
+  with_tool(() => {
+    input = `[1, "too large", "so is this", 2]`
+    write_file("o/set-aside/record-000003.json", `["so is this"]`)
+    missing = "\"o/set-aside/record-000002.json\" is missing"
+    expect resume_numbers(input) == mismatch(missing)
+    write_file("o/part-000001.json", "[1,2]")
+    expect resume_numbers(input)
+      == mismatch("{missing}, or else o/part-000001.json doesn't match the export")
+  })
+}
+
+test "damage that looks like a large record exits with 3, however it arrives" with scenarios {
+  with_tool(() => {
+    write_file("o/part-000001.json", "[1,2]")
+    if each(false, true) {
+      write_file("o/set-aside/record-000002.json", `["too large"]`)
+    }
+
+    result = run_in_pieces("-f json -l 5 -o o --resume", `[1, "never closed`, each(1, 64))
+    expect result.exit_code == 3 and result.stdout == ""
+  })
+}
+
+test "an old set-aside row is compared to its last byte, and gets its warning" with scenarios {
+  with_tool(() => {
+    row = "x".repeat(200_000)
+    _ = split_rows("-l 9", "k\n{row}1")
+    expect split_rows("-l 9 --resume", "k\n{row}{each("2", "", "1\n")}").exit_code == 2
+    expect split_rows("-l 9 --resume", "k\n{row}1").stderr.lines() == [
+      model.cut_short_warning(1),
+      "safesplit: resuming after 0 records in 0 parts, 1 set aside",
+      "safesplit: 0 records in 0 parts, 1 set aside",
+    ]
+  })
+}

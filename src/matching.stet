@@ -5,6 +5,9 @@ part of splitter
 fn Splitter.match_old_files<S: Scanner>(edit self, edit export: Export<S>) {
   {
     while @output.has_unmatched_part() { @match_part(edit export) }
+
+    // The records among any later set-aside ones were in the open part when the last run stopped.
+    while not @output.has_matched() { _ = @match_next(edit export) }
   } catch io.Error(e) {
     if e.reason is :canceled { fail InputError.interrupted }
     fail Mismatch.unreadable(e)
@@ -19,7 +22,7 @@ fn Splitter.match_part<S: Scanner>(edit self, edit export: Export<S>) {
   file.compare(@packer.frame.opening)
   while not file.has_difference
       and (is_first or file.unmatched_size() > @packer.frame.closing.size) {
-    @match_next(edit export)
+    if not @match_next(edit export) { continue }
     if not is_first { file.compare(@packer.frame.separator) }
     file.compare(export.record)
     is_first = false
@@ -30,21 +33,60 @@ fn Splitter.match_part<S: Scanner>(edit self, edit export: Export<S>) {
   @output.count_part(@packer.finish() else panic("a part that matches has a record"))
 }
 
-fn Splitter.match_next<S: Scanner>(edit self, edit export: Export<S>) {
-  match export.next(@packer.room()) {
+// Returns true if the next record is now in the open part, and false if it was set aside.
+fn Splitter.match_next<S: Scanner>(edit self, edit export: Export<S>) -> Bool {
+  next = export.next(@packer.room())
+  match next {
     :fits => @hold(export.record, export.scanner.key())
-    :too_large => fail Mismatch.missing(@output.layout.set_aside_path(@record_count + 1))
-    :end => fail Mismatch.past_the_end(@output.next_part_path())
+    :too_large => @match_set_aside(edit export)
+    :end => fail Mismatch.past_the_end(@output.next_unmatched_path())
   }
 
   @record_count += 1
   @records = proof_only(@records + [export.latest()])
+  next is :fits
 }
 
 // Adds a record to the open part, which has to have room for it.
 fn Splitter.hold(edit self, text: [u8], key: [u8]?) {
   if key is none { @warn_of_missing_key() }
   @check_ending(text.last())
-  if not @packer.has_room_for(text) { fail Mismatch.differs(@output.next_part_path()) }
+  number = @record_count + 1
+  if @output.next_old_set_aside() == number {
+    fail Mismatch.stray(@output.layout.set_aside_path(number))
+  }
+
+  if not @packer.has_room_for(text) {
+    part = @output.next_part_path()
+    fail if @output.has_unmatched_part() { Mismatch.differs(part) } else { Mismatch.missing(part) }
+  }
+
   _ = @packer.add(text, key)
+}
+
+// The record is read to its end before it's judged, since damage such as a quote that is never
+// closed can look like a large record.
+fn Splitter.match_set_aside<S: Scanner>(edit self, edit export: Export<S>) {
+  number = @record_count + 1
+  path = @output.layout.set_aside_path(number)
+  if @output.next_old_set_aside() != number {
+    while export.is_mid_record { export.next_piece() }
+    if not @output.has_unmatched_part() { fail Mismatch.missing(path) }
+    fail Mismatch.missing_or_differs(path, @output.next_part_path())
+  }
+
+  var file = OldFile.open(path), last_byte = export.record.last()
+  file.compare(@packer.frame.opening)
+  file.compare(export.record)
+  while export.is_mid_record {
+    export.next_piece()
+    file.compare(export.record)
+    last_byte = export.record.last() else last_byte
+  }
+
+  @check_ending(last_byte)
+  file.compare(@packer.frame.closing)
+  file.finish()
+  @output.count_set_aside(number, proof_only(@packer.frame.file([export.text()])))
+  @packer.note_key(export.scanner.key())
 }

@@ -9,6 +9,7 @@ pub type Mismatch =
   | stray(Path)
   | over_limit(Path)
   | differs(Path)
+  | missing_or_differs(set_aside: Path, part: Path)
   | past_the_end(Path)
   | unreadable(io.Error)
 
@@ -19,16 +20,27 @@ pub Mismatch is Shown {
       :stray(path) => "{path} isn't a file that this run would write"
       :over_limit(path) => "{path} is larger than --limit"
       :differs(path) => "{path} doesn't match the export"
+      :missing_or_differs(set_aside, part) =>
+        "{set_aside} is missing, or else {part} doesn't match the export"
       :past_the_end(path) => "{path} doesn't match, since the export ends too soon"
       :unreadable(e) => "can't read {e}"
     }
   }
 }
 
-pub data OldFiles { part_count: Size = 0 }
+pub data OldFiles {
+  part_count: Size = 0,
+  set_aside_numbers: List<Size> = [],  // The records' positions in the export, in order.
+}
 
 // Checks the files' names. Their contents are compared as the export is read.
 pub fn OldFiles.find(layout: Layout) -> OldFiles {
+  OldFiles { part_count: count_parts(layout), set_aside_numbers: list_set_aside(layout) }
+}
+
+pub fn OldFiles.is_empty(self) -> Bool { @part_count == 0 and @set_aside_numbers.is_empty() }
+
+fn count_parts(layout: Layout) -> Size {
   var part_numbers = List<Size>()
   each_name(layout.folder, name => {
     if is_part_name(name) {
@@ -42,10 +54,21 @@ pub fn OldFiles.find(layout: Layout) -> OldFiles {
     if number != at + 1 { fail Mismatch.missing(layout.part_path(at + 1)) }
   }
 
-  OldFiles { part_count: part_numbers.size }
+  part_numbers.size
 }
 
-pub fn OldFiles.is_empty(self) -> Bool { @part_count == 0 }
+fn list_set_aside(layout: Layout) -> List<Size> {
+  folder = layout.set_aside_folder()
+  if not io.exists(folder) { return [] }
+
+  var numbers = List<Size>()
+  each_name(folder, name => {
+    numbers.push(layout.record_number(name) else fail Mismatch.stray("{folder}/{name}"))
+  })
+
+  numbers.sort()
+  numbers
+}
 
 // `io.list_names` would hold all the names at once, and their number grows with the export.
 fn each_name(path: Path, visit: fn(Str) fails Mismatch) {

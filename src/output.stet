@@ -64,17 +64,12 @@ fn reserve(layout: Layout, is_resuming: Bool) -> (io.Lock, OldFiles) {
   }
 
   if not is_resuming and has_output(layout) { fail BadFolder.has_old_output }
-  if is_resuming and has_set_aside(layout) { fail BadFolder.has_old_output }
   old_files = if is_resuming { OldFiles.find(layout) } else { OldFiles {} }
 
   // Finds out that the folder is read-only before a part's worth of the pipe has been used up.
   trial = Draft.create(layout.folder)
   _ = take trial
   (lock, old_files)
-}
-
-fn has_set_aside(layout: Layout) -> Bool {
-  io.exists(layout.set_aside_folder()) and not io.list_names(layout.set_aside_folder()).is_empty()
 }
 
 // A run that fails to save its first large record can leave set-aside/ empty.
@@ -92,16 +87,38 @@ pub fn Output.summary(self) -> LogLine {
 
 pub fn Output.has_unmatched_part(self) -> Bool { @part_count < @old_files.part_count }
 
+// Returns the position of the first old set-aside record that hasn't been matched.
+pub fn Output.next_old_set_aside(self) -> Size? {
+  @old_files.set_aside_numbers.get(@set_aside_count)
+}
+
 // Until this is true, nothing may be saved or announced.
-pub fn Output.has_matched(self) -> Bool { not @has_unmatched_part() }
+pub fn Output.has_matched(self) -> Bool {
+  not @has_unmatched_part() and @next_old_set_aside() is none
+}
 
 pub fn Output.next_part_path(self) -> Path { @layout.part_path(@part_count + 1) }
+
+// Returns the old file that is being matched, or is due next.
+pub fn Output.next_unmatched_path(self) -> Path {
+  if not @has_unmatched_part() and @next_old_set_aside() is some(number) {
+    return @layout.set_aside_path(number)
+  }
+
+  @next_part_path()
+}
 
 // Counts a part that is in the folder, under the next number.
 pub fn Output.count_part(edit self, part: Part) {
   @part_count += 1
   @records_in_parts += part.record_count
   @parts = proof_only(@parts + [part])
+}
+
+// Counts a file that is in set-aside/.
+pub fn Output.count_set_aside(edit self, record_number: Int, bytes: ProofOnly<List<u8>>) {
+  @set_aside_count += 1
+  @aside_files = proof_only(@aside_files + [AsideFile { number: record_number, bytes }])
 }
 
 // It doesn't fail for lack of a reader, since there may be more records in hand to save. That's
@@ -168,7 +185,6 @@ pub fn Output.set_aside(edit self, record_number: Int, take draft: Draft) {
   path = @layout.set_aside_path(record_number)
   if @set_aside_count == 0 { io.make_folders(@layout.set_aside_folder()) }
   draft.save_new(path)
-  @set_aside_count += 1
-  @aside_files = proof_only(@aside_files + [file])
+  @count_set_aside(record_number, proof_only(file.bytes))
   Log.line("safesplit: record {record_number} is too large for any part, so it's in {path}")
 }
