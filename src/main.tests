@@ -989,3 +989,46 @@ test "an old set-aside row is compared to its last byte, and gets its warning" w
     ]
   })
 }
+
+fn group_warnings(stderr: Str) -> List<Text> {
+  stderr.lines().filter(line => line.contains("continues")).map(line => copy line)
+}
+
+test "a group that goes on from an old part into new ones gets one warning" with scenarios {
+  with_tool(() => {
+    write_file("o/part-000001.csv", "order,item\n1,pen\n")
+    result = resume_orders("", "order,item\n1,pen\n1,cap\n1,nib\n1,box\n2,ink\n")
+    expect result.exit_code == 0
+    expect parts(result.stdout) == ["order,item\n1,cap\n1,nib\n", "order,item\n1,box\n2,ink\n"]
+    expect result.stderr.lines() == [
+      "safesplit: resuming after 1 record in 1 part, 0 set aside",
+      "safesplit: record 2 continues a group from an earlier run",
+      "safesplit: 5 records in 3 parts, 0 set aside",
+    ]
+  })
+}
+
+test "a group goes on past a set-aside record only if that has its key" with scenarios {
+  with_tool(() => {
+    write_file("o/part-000001.csv", "k\n1\n")
+    key = each("1", "2")
+    large = "{key},too large\n"
+    if each(false, true) { write_file("o/set-aside/record-000002.csv", "k\n{large}") }
+    result = split_rows("-l 6 -k k --resume", "k\n1\n{large}1,too large\n1\n")
+    expect result.exit_code == 1
+    expect group_warnings(result.stderr)
+      == if key == "1" {
+        ["safesplit: record 4 continues a group from an earlier run"]
+      } else {
+        []
+      }
+  })
+}
+
+test "a group gets no warning unless a new part has some of it" with scenarios {
+  with_tool(() => {
+    write_file("o/part-000001.csv", "k\n1\n")
+    result = split_rows("-l 6 -k k --resume", "k\n1\n{each("2\n1\n", "1,too large\n", "1\n\"cut")}")
+    expect result.stderr.contains("resuming") and group_warnings(result.stderr) == []
+  })
+}

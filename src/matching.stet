@@ -30,6 +30,7 @@ fn Splitter.match_part<S: Scanner>(edit self, edit export: Export<S>) {
 
   file.compare(@packer.frame.closing)
   file.finish()
+  @old_group = OldGroup.of(@packer.key)
   @output.count_part(@packer.finish() else panic("a part that matches has a record"))
 }
 
@@ -44,6 +45,7 @@ fn Splitter.match_next<S: Scanner>(edit self, edit export: Export<S>) -> Bool {
 
   @record_count += 1
   @records = proof_only(@records + [export.latest()])
+  @old_group.note_record(@record_count, export.scanner.key(), is_set_aside: next is :too_large)
   next is :fits
 }
 

@@ -5,6 +5,7 @@ import io
 import ./export { Export, InputError }
 import ./frame { Frame }
 import ./old_files { Mismatch, OldFile }
+import ./old_group { OldGroup }
 import ./output { AsideFile, LostPart, Output }
 import ./packer { Packer, Part }
 import ./rules { Found, Record }
@@ -15,6 +16,7 @@ pub type Splitter {
   record_count: Size = 0,  // How many are in a part, held for one or set aside.
   pub readonly records: ProofOnly<List<Record>> = proof_only([]),  // Those records.
   packer: Packer,
+  old_group: OldGroup = :closed,
   expects_keys: Bool,  // --key was given, and every record so far has had it.
   pub readonly expects_line_endings: Bool,
   pub readonly is_resuming: Bool,
@@ -179,7 +181,8 @@ fn Splitter.add_records<S: Scanner>(edit self, edit export: Export<S>) {
       }
     }
 
-    match export.next(@packer.room()) {
+    next = export.next(@packer.room())
+    match next {
       :fits => @pack(export.record, export.scanner.key())
       :too_large => @set_aside(edit export)
       :end => return
@@ -187,6 +190,7 @@ fn Splitter.add_records<S: Scanner>(edit self, edit export: Export<S>) {
 
     @record_count += 1
     @records = proof_only(@records + [export.latest()])
+    @old_group.note_record(@record_count, export.scanner.key(), is_set_aside: next is :too_large)
     @output.check_announcements()
   }
 }
@@ -200,7 +204,9 @@ fn Splitter.pack(edit self, text: [u8], key: [u8]?) {
 
   if key is none { @warn_of_missing_key() }
   @check_ending(text.last())
-  save_parts(edit @output, @packer.add(text, key))
+  parts = @packer.add(text, key)
+  if not parts.is_empty() { @old_group.warn_if_continued() }
+  save_parts(edit @output, parts)
 }
 
 fn save_parts(edit output: Output, parts: [Part]) {
@@ -290,6 +296,7 @@ fn Splitter.save_last_part(edit self) {
   claim @has_settings_of(old self) and @records == old @records
   claim @has_saved_all() or (fails and io.save_new failed _)
 
+  @old_group.warn_if_continued()
   if @packer.finish() is some(part) { @output.save_part(part) }
   @output.check_announcements()
 }
