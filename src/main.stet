@@ -41,7 +41,8 @@ claim never uses io.save_new except [Output.save_part]
 claim never uses io.File.add except [draft.Draft.add]
 claim never uses io.rename_new except [Output.set_aside]
 claim never uses Stdout except [output.announce, cli.read, cli.report]
-claim never uses output.announce except [Output.save_part]
+claim never uses output.announce except [Output.save_part, Output.announce_old_parts]
+claim never uses Output.announce_old_parts except [Splitter.split]
 claim never uses Output.save_part except [Splitter.split]
 claim never uses Output.set_aside except [Splitter.split]
 
@@ -159,6 +160,14 @@ fn split<S: Scanner>(edit records: Export<S>, take frame: Frame, options: Option
 
   layout = Layout { folder: options.out.path(), extension: options.format.name }
   output = Output.open(layout, is_resuming: options.resume)
+  first_new_part = output.old_files.part_count + 1
+  announce_from = options.announce_from else first_new_part
+  if announce_from > first_new_part {
+    fail Refusal {
+      message: "--announce-from {announce_from} is past the first new part, which is {first_new_part}",
+    }
+  }
+
   var splitter = Splitter.new(
     output,
     frame,
@@ -166,6 +175,7 @@ fn split<S: Scanner>(edit records: Export<S>, take frame: Frame, options: Option
     expects_keys: options.key is not none,
     expects_line_endings: options.format is :csv,
     is_resuming: options.resume,
+    announce_from,
   )
   splitter.split(edit records) catch e {
     exit = match e {

@@ -1032,3 +1032,68 @@ test "a group gets no warning unless a new part has some of it" with scenarios {
     expect result.stderr.contains("resuming") and group_warnings(result.stderr) == []
   })
 }
+
+test "--announce-from announces the old parts from that one on, before the new" with scenarios {
+  with_tool(() => {
+    _ = resume_orders("", "{orders}3,\"ca")
+    is_finished = each(false, true)
+    if is_finished { _ = resume_orders("", more_orders) }
+    from = each(1..=(if is_finished { 5 } else { 3 }))
+    result = resume_orders("--announce-from {from}", more_orders)
+    expect result.exit_code == 0
+    expect result.stdout == List.filled_by(5 - from, at => "o/part-00000{from + at}.csv\n").join("")
+  })
+}
+
+test "old parts are announced as soon as the last old record has matched, and no sooner"
+    with scenarios {
+  with_tool(() => {
+    write_file("o/part-000001.json", "[1,2]")
+    write_file("o/set-aside/record-000004.json", `["too large"]`)
+    process = start_command("-f json -o o -l 5 --resume --announce-from 1")
+    process.type_text(`[1,2,3,"too large`)
+    expect not becomes_true(2s, () => process.stdout() != "")
+    process.type_text(`"`)
+    expect becomes_true(1s, () => process.stdout() == "o/part-000001.json\n")
+  })
+}
+
+test "an old part that matches isn't announced if a later one doesn't" with scenarios {
+  with_tool(() => {
+    _ = resume_orders("", more_orders)
+    expect resume_orders("--announce-from 1", "{more_orders.replace("nib", "nub")}5,ink\n")
+      == mismatch("\"o/part-000002.csv\" doesn't match the export")
+  })
+}
+
+test "--announce-from needs --resume, and a number from 1 to the first new part's" with scenarios {
+  with_tool(() => {
+    expect resume_orders("--announce-from 2", more_orders)
+      == failure(2, "--announce-from 2 is past the first new part, which is 1")
+    write_file("o/part-000001.csv", "order,item\n1,pen\n")
+    numbers = ["3", "0", "-1", "1.5", "x", "''", "9223372036854775807", "9".repeat(30)]
+    options = each(numbers.map(number => "-o o --resume --announce-from {number}"))
+    for arguments in [options, "-o p --announce-from 1"] {
+      result = run_command("-f csv -l 23 -k order {arguments}", more_orders)
+      expect result.exit_code == 2 and result.stdout == ""
+      expect result.stderr.contains("--announce-from")
+    }
+
+    expect files_in("o").size == 1 and files_in("p").is_empty()
+  })
+}
+
+test "old parts that can't be announced are named, and no new part follows" with scenarios {
+  with_tool(() => {
+    _ = resume_orders("", "{orders}3,\"ca")
+    process = start_command("-f csv -l 23 -k order -o o --resume --announce-from 1 orders.csv")
+    process.close_output()
+    expect process.wait_for_exit(1m) == 4 and files_in("o").size == 2
+    expect process.stderr().lines()[1..] == [
+      "safesplit: o/part-000001.csv was saved, but not announced",
+      "safesplit: o/part-000002.csv was saved, but not announced",
+      "safesplit: can't write \"standard output\": it's closed, so the output is incomplete",
+      "safesplit: stopped early, after 3 records in 2 parts, 0 set aside",
+    ]
+  })
+}

@@ -7,18 +7,22 @@ import settings
 // finished. Records that are too large for any part go in the folder's set-aside/.
 pub data Options {
   file: cli.FileOrDash?,  // the export, which is standard input by default
-  format: Format,         // CSV rows under a header, or the elements of one JSON array
-  limit: Limit,           // the largest part, as in 5000, 10MB (10,000,000) or 10MiB
-  out: cli.File,          // the folder for the parts
-  key: Text?,             // keep consecutive records together if this field is the same
+  format: Format,  // CSV rows under a header, or the elements of one JSON array
+  limit: Limit,  // the largest part, as in 5000, 10MB (10,000,000) or 10MiB
+  out: cli.File,  // the folder for the parts
+  key: Text?,  // keep consecutive records together if this field is the same
   separator: Separator?,  // what is between CSV cells: one character, or "tab" (default: a comma)
-  resume: Bool,           // carry on after the folder's old files, and save no unfinished part
+  resume: Bool,  // carry on after the folder's old files, and save no unfinished part
+  announce_from: PartNumber?,  // with --resume, announce the old parts from this one on too
 }
   where format is :csv or separator is none, "--separator is only for --format csv",
+    resume or announce_from is none, "--announce-from is only for --resume",
     is_one_line(out.text()), "--out can't have a line feed or a carriage return"
 
 // Each part's path is announced as one line, and begins with the folder's.
 fn is_one_line(text: Str) -> Bool { not text.has('\n') and not text.has('\r') }
+
+pub type PartNumber = Int where it >= 1, "must be 1 or more"
 
 // A format's name is also its files' extension.
 pub type Format = csv | json
@@ -29,7 +33,8 @@ pub Options is cli.Cli {
   limit as "-l --limit SIZE",
   out as "-o --out FOLDER",
   key as "-k --key NAME",
-  separator as "-s --separator CHAR"
+  separator as "-s --separator CHAR",
+  announce_from as "--announce-from N"
 }
 
 pub data Limit { bytes: Size }

@@ -141,6 +141,15 @@ pub fn Output.save_part(edit self, part: Part) {
   }
 
   @count_part(part)
+  @announce_or_log(path)
+}
+
+pub fn Output.announce_old_parts(edit self, from: Int) {
+  for number in from..=@old_files.part_count { @announce_or_log(@layout.part_path(number)) }
+  @check_announcements()
+}
+
+fn Output.announce_or_log(edit self, path: Path) {
   if @announce_error is none {
     announce(path) catch e { @announce_error = e }
   }

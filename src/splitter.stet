@@ -20,6 +20,7 @@ pub type Splitter {
   expects_keys: Bool,  // --key was given, and every record so far has had it.
   pub readonly expects_line_endings: Bool,
   pub readonly is_resuming: Bool,
+  announce_from: Int,  // The number of the first part to announce, whether it's old or new.
 }
   claim @packer.room() >= 1 and @record_count == @records.size
 
@@ -106,12 +107,13 @@ pub fn Splitter.new(
   expects_keys: Bool,
   expects_line_endings: Bool,
   is_resuming: Bool,
+  announce_from: Int,
 ) -> Splitter {
   proved require frame.room(limit) >= 1 and output.parts == [] and output.aside_files == []
   claim result.is_ready() and result.records == []
 
   packer = Packer.new(frame, limit)
-  Splitter { output, packer, expects_keys, expects_line_endings, is_resuming }
+  Splitter { output, packer, expects_keys, expects_line_endings, is_resuming, announce_from }
 }
 
 pub fn Splitter.split<S: Scanner>(edit self, edit export: Export<S>) {
@@ -144,6 +146,7 @@ pub fn Splitter.split<S: Scanner>(edit self, edit export: Export<S>) {
   }
 
   @match_old_files(edit export)
+  @output.announce_old_parts(@announce_from)
 
   // A pipe can't be read again, so the records that arrived whole are saved whatever follows them.
   // But --resume promises to supply them again, and a short part would shift all the later ones.
