@@ -50,7 +50,8 @@ pub data Expected {
   stdout: Text,
   summary: Text,
   cut_short_warnings: List<Text> = [],
-  files: Map<Text, List<u8>>,
+  resuming_lines: List<Text> = [],  // The count of old files, and the warning of a divided group.
+  files: Files,
 }
 
 pub fn separator_message(character: Str) -> Text {
@@ -62,7 +63,15 @@ pub fn cut_short_warning(record_number: Int) -> Text {
   "safesplit: record {record_number} has no line ending, so the export may have been cut short"
 }
 
-data Record { text: Text, key: Key }
+data Record { text: Text, key: Key, number: Int }
+
+pub type Files = Map<Text, List<u8>>
+
+// What the old files hold. `last_in_part` is the position of the last record in a part.
+data Old { parts: List<List<Record>> = [], last_in_part: Int = 0, set_aside_count: Int = 0 }
+
+// What a run with --resume is given.
+pub data Resume { old_files: Files = Map(), announce_from: Int? = none }
 
 pub fn Case.arguments(self) -> Text {
   key = if @has_key_option { "-k k" } else { "" }
@@ -96,25 +105,49 @@ pub fn Case.input(self) -> Text {
   }
 }
 
-pub fn Case.expected(self) -> Expected {
-  var expected = Expected { exit_code: 2, stdout: "", summary: "under --limit", files: Map() }
+pub fn Case.expected(self, resume: Resume? = none) -> Expected {
+  files = resume?.old_files else Map()
+  var expected = Expected { exit_code: 2, stdout: "", summary: "under --limit", files }
   if @format is :csv and not @has_separator_option and @separator is not :comma {
     return Expected { ..expected, summary: separator_message(@separator.words) }
   }
 
   if @room < 1 { return expected }
 
-  records = List.filled_by(@items.size, at => @record(at))
-  parts = @parts(records)
+  records = @records()
+  earlier = @read_old(expected.files) else panic("the old files have to match")
+  var new_parts = @parts(records[earlier.last_in_part..])
+
+  // Text after a JSON array comes too late to leave a part unfinished.
+  stops_early = @ending is :unclosed_quote or (@ending is :stray_text and @format is :csv)
+  if resume is not none and stops_early { _ = new_parts.pop() }
+  parts = earlier.parts + new_parts
   for at, part in parts {
-    path = "o/part-{(at + 1).zero_pad(6)}.{@format}"
+    path = @part_path(at + 1)
     expected.files[path] = @file(part).bytes
-    expected.stdout.add("{path}\n")
+    if at + 1 >= (resume?.announce_from else earlier.parts.size + 1) {
+      expected.stdout.add("{path}\n")
+    }
   }
 
-  for at, record in records {
-    path = "o/set-aside/record-{(at + 1).zero_pad(6)}.{@format}"
-    if not @fits([record]) { expected.files[path] = @file([record]).bytes }
+  for record in records {
+    if not @fits([record]) {
+      expected.files[@set_aside_path(record)] = @file([record]).bytes
+    }
+  }
+
+  if earlier.parts.size + earlier.set_aside_count > 0 {
+    counts = summary(earlier.parts, earlier.set_aside_count)
+    expected.resuming_lines.push("safesplit: resuming after {counts}")
+  }
+
+  for group in @groups(records) {
+    is_in_old_part = group.any(record => earlier.parts.any(part => part.has(record)))
+    first_new = group.first_where(record => new_parts.any(part => part.has(record)))
+    if is_in_old_part and first_new is some(record) {
+      warning = "safesplit: record {record.number} continues a group from an earlier run"
+      expected.resuming_lines.push(warning)
+    }
   }
 
   if @format is :csv and records.last() is some(last) and not last.text.ends_with("\n") {
@@ -122,11 +155,72 @@ pub fn Case.expected(self) -> Expected {
   }
 
   aside = records.count(record => not @fits([record]))
-  kept = (records.size - aside).with_noun("record", "records")
-  expected.summary = "{kept} in {parts.size.with_noun("part", "parts")}, {aside} set aside"
+  expected.summary = summary(parts, aside)
   expected.exit_code = if @ending is :unclosed_quote | :stray_text { 3 } else { min(aside, 1) }
   expected
 }
+
+fn summary(parts: [List<Record>], set_aside_count: Int) -> Text {
+  records = parts.sum(part => part.size).with_noun("record", "records")
+  "{records} in {parts.size.with_noun("part", "parts")}, {set_aside_count} set aside"
+}
+
+pub fn Case.is_accepted(self) -> Bool { @expected().exit_code != 2 }
+
+pub fn Case.matches(self, files: Files) -> Bool { @read_old(files) is not none }
+
+// Returns none for a mismatch.
+fn Case.read_old(self, files: Files) -> Old? {
+  records = @records()
+  var earlier = Old {}, rest = records.filter(record => @fits([record]))
+  while files.get(@part_path(earlier.parts.size + 1)) is some(bytes) {
+    starts = List.filled_by(rest.size, at => copy rest[..at + 1])
+    found = copy try starts.first_where(start => @fits(start) and @file(start).bytes == bytes)
+    earlier.last_in_part = found[found.size - 1].number
+    rest.remove_range(0, found.size)
+    earlier.parts.push(found)
+  }
+
+  last_set_aside = records.last_where(record => files.has(@set_aside_path(record)))?.number else 0
+  last = max(earlier.last_in_part, last_set_aside)
+  large = records[..last].filter(record => not @fits([record]))
+  for record in large {
+    if files.get(@set_aside_path(record)) != @file([record]).bytes { return none }
+  }
+
+  if files.size != earlier.parts.size + large.size { return none }
+  if not @fits(rest.filter(record => record.number < last)) { return none }
+  Old { ..earlier, set_aside_count: large.size }
+}
+
+// Returns files that some earlier runs might have left, though they may not have been packed as
+// usual. Each part has that many records, or as many as fit.
+pub fn Case.old_files(self, part_sizes: [Int], more_set_aside: Int) -> Files {
+  var files: Files = Map(), rest = @records().filter(record => @fits([record])), last = 0
+  for at, size in part_sizes {
+    var taken = copy rest.first_items(size)
+    if taken.is_empty() { break }
+    while not @fits(taken) { _ = taken.pop() }
+    files[@part_path(at + 1)] = @file(taken).bytes
+    last = taken[taken.size - 1].number
+    rest.remove_range(0, taken.size)
+  }
+
+  large = @records().filter(record => not @fits([record]))
+  for record in large.first_items(large.count(each => each.number < last) + more_set_aside) {
+    files[@set_aside_path(record)] = @file([record]).bytes
+  }
+
+  files
+}
+
+fn Case.part_path(self, number: Int) -> Text { "o/part-{number.zero_pad(6)}.{@format}" }
+
+fn Case.set_aside_path(self, record: Record) -> Text {
+  "o/set-aside/record-{record.number.zero_pad(6)}.{@format}"
+}
+
+fn Case.records(self) -> List<Record> { List.filled_by(@items.size, at => @record(at)) }
 
 fn Case.limit(self) -> Int { @file([]).size + @room }
 
@@ -145,7 +239,9 @@ fn Case.record(self, at: Int) -> Record {
   // Each record has its own number, and text that looks like a boundary.
   item = @items[at]
   filler = "{at}{",\n];\t".repeat(item.padding).first_bytes(item.padding)}"
-  if @format is :json { return Record { text: element(item, filler), key: item.key } }
+  if @format is :json {
+    return Record { text: element(item, filler), key: item.key, number: at + 1 }
+  }
 
   // Only a short row has no key, and no row is too short for the first column.
   key: Key = if item.key is :missing and @key_column == 0 { :empty } else { item.key }
@@ -158,7 +254,7 @@ fn Case.record(self, at: Int) -> Record {
 
   is_abrupt = @ending is :abrupt and at == @items.size - 1
   line_ending = if is_abrupt { "" } else if item.is_spelled_oddly { "\r\n" } else { "\n" }
-  Record { text: "{cells.join(@separator.text)}{line_ending}", key }
+  Record { text: "{cells.join(@separator.text)}{line_ending}", key, number: at + 1 }
 }
 
 fn Key.text(self) -> Text {
