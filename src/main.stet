@@ -26,6 +26,7 @@ claim never uses files except [
   files.read,
   io.make_folders,
   io.lock,
+  io.sync,
   io.save_new,
   io.create_new,
   io.rename_new,

@@ -1167,3 +1167,87 @@ test "after an old file is tampered with, a run goes on only if the model finds 
   if tampering is not :remove { files[new_path] = bytes }
   expect_same_as_model(case, piece_size, model.Resume { old_files: files, announce_from: 1 })
 }
+
+// Leaves out the hidden files that a killed run leaves behind.
+fn finished_files() -> model.Files {
+  var files = files_in("o")
+  files.retain((path, _) => not path.contains("/."))
+  files
+}
+
+// A run ends that way once it has been given some of the export.
+data Stop { input_percent: Percent, cause: StopCause }
+
+type Percent = Int where 0 <= it <= 100
+type StopCause = signal | kill | lost_reader
+type Stops = List<Stop> where it.size <= 4
+
+test "however runs with --resume are stopped, they leave the files of one unbroken run" (
+  case: model.Case,
+  stops: Stops,
+) with scenarios {
+  set_time_limit(120s)
+  with_tool(() => {
+    arguments = "{case.arguments()} --resume"
+    input = case.input()
+    unbroken = case.expected(model.Resume {})
+    for stop in stops {
+      process = start_command(arguments)
+      if stop.cause is :lost_reader { process.close_output() }
+      process.type_bytes(input.bytes[..input.size * stop.input_percent / 100])
+      wait(1s)
+      process.signal(if stop.cause is :kill { :kill } else { :term })
+      expect process.wait_for_exit(1m) is not none
+      expect finished_files().all((path, bytes) => unbroken.files.get(path) == bytes)
+    }
+
+    result = run_command("{arguments} --announce-from 1", input)
+    expect result.exit_code == unbroken.exit_code and result.stdout == unbroken.stdout
+    expect finished_files() == unbroken.files
+  })
+}
+
+// The third record finishes two parts at once, and the fourth is set aside while a part is open.
+fn resume_hard_export(options: Str = "") -> CommandResult {
+  split_rows("-l 8 -k k --resume {options}", "k\n1\n2\n2,abc\ntoo large\n3\n3\n4\n4\n")
+}
+
+fn hard_export_files() -> model.Files {
+  Map.of_pairs([
+    ("o/part-000001.csv", copy "k\n1\n".bytes),
+    ("o/part-000002.csv", copy "k\n2\n".bytes),
+    ("o/part-000003.csv", copy "k\n2,abc\n".bytes),
+    ("o/set-aside/record-000004.csv", copy "k\ntoo large\n".bytes),
+    ("o/part-000004.csv", copy "k\n3\n3\n".bytes),
+    ("o/part-000005.csv", copy "k\n4\n4\n".bytes),
+  ])
+}
+
+test "whatever fails in a run with --resume, the next leaves the files of one unbroken run"
+    with scenarios {
+  set_time_limit(120s)
+  with_tool(() => {
+    files = hard_export_files().entry_list()
+    for file in files[..each(0, 4)] { write_file(file.key, file.value) }
+    first = simulate(() => resume_hard_export("--announce-from 1"))
+    expect first.stdout.lines().all(path => read_file(path) is not none)
+    second = resume_hard_export()
+    expect second.exit_code == 1 and finished_files() == hard_export_files()
+    expect not second.stdout.lines().any(path => first.stdout.contains(path))
+
+    // That includes a file which the first run had named, but was killed before it could sync.
+    scenarios.power_loss()
+    expect finished_files() == hard_export_files()
+  })
+}
+
+test "two runs with --resume at once act as if one ran after the other" with scenarios {
+  with_tool(() => {
+    write_file("o/part-000001.csv", "order,item\n1,pen\n")
+    check_concurrent(
+      "-f csv -l 23 -o o --resume orders.csv",
+      "-f csv -l {each(17, 23)} -o o --resume orders.csv",
+      busy: ["another run"],
+    )
+  })
+}

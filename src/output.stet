@@ -66,6 +66,12 @@ fn reserve(layout: Layout, is_resuming: Bool) -> (io.Lock, OldFiles) {
   if not is_resuming and has_output(layout) { fail BadFolder.has_old_output }
   old_files = if is_resuming { OldFiles.find(layout) } else { OldFiles {} }
 
+  // An earlier run may have ended after it named a file, and before that name was on the disk.
+  if not old_files.is_empty() {
+    io.sync(layout.folder)
+    io.sync(layout.set_aside_folder())
+  }
+
   // Finds out that the folder is read-only before a part's worth of the pipe has been used up.
   trial = Draft.create(layout.folder)
   _ = take trial
