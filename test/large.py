@@ -75,6 +75,35 @@ def check_rules(name, write, read, records):
     assert divided and aside, "the export should have both hard cases"
 
 
+def read_folder(name):
+    """Leaves out the hidden files that a killed run leaves behind."""
+    files = (path for path in Path(name).rglob("[!.]*") if path.is_file())
+    return {path.relative_to(name): path.read_bytes() for path in files}
+
+
+def check_resuming(name, write, records):
+    """Stops some runs midway, and compares the result with the folder that check_rules made."""
+    out, export = f"resumed-{name}", write(records)
+    command = [PROGRAM, "-f", name, "-l", str(LIMIT), "-k", "order", "-o", out, "--resume"]
+    pipes = {"stdin": subprocess.PIPE, "stdout": subprocess.DEVNULL, "stderr": subprocess.DEVNULL}
+    for fifths, stop in enumerate([signal.SIGKILL, signal.SIGTERM, signal.SIGKILL], start=1):
+        with subprocess.Popen(command, **pipes) as run:
+            run.stdin.write(export[: len(export) * fifths // 5])
+            run.stdin.flush()
+            run.send_signal(stop)
+            assert run.wait() == -stop
+
+    stopped = read_folder(out)
+    changed = export.replace(b"5007", b"5008")
+    run = subprocess.run(command + ["--announce-from", "1"], input=changed, capture_output=True)
+    assert run.returncode == 2 and not run.stdout and read_folder(out) == stopped, run.stderr
+
+    run = subprocess.run(command + ["--announce-from", "4"], input=export, capture_output=True)
+    assert run.returncode == 1 and b"resuming after" in run.stderr, run.stderr
+    assert read_folder(out) == read_folder(name)
+    assert run.stdout.decode().splitlines() == sorted(map(str, Path(out).glob("part-*")))[3:]
+
+
 def check_open_pipe():
     command = [PROGRAM, "-f", "json", "-l", "5", "-o", "live"]
     with subprocess.Popen(command, stdin=subprocess.PIPE, stdout=subprocess.PIPE) as run:
@@ -122,6 +151,8 @@ signal.alarm(300)  # A part that is never announced would otherwise hang this sc
 records = make_records()
 check_rules("csv", write_csv, read_csv, records)
 check_rules("json", write_json, json.loads, records)
+check_resuming("csv", write_csv, records)
+check_resuming("json", write_json, records)
 check_open_pipe()
 check_signal_behind_slow_uploader("dead", does_uploader_die=True)
 check_signal_behind_slow_uploader("slow", does_uploader_die=False)
