@@ -47,6 +47,10 @@ claim never uses Output.announce_old_parts except [Splitter.split]
 claim never uses Output.save_part except [Splitter.split]
 claim never uses Output.set_aside except [Splitter.split]
 
+// An old file is counted only by matching it.
+claim never uses Output.count_old_part except [Splitter.match_part]
+claim never uses Output.count_old_set_aside except [Splitter.match_set_aside]
+
 // Nothing else takes records from the export.
 claim never uses Export.next except [read_header, Splitter.split]
 claim never uses Stdin except [export.open, Export.read_piece]
@@ -151,6 +155,8 @@ fn find_column(names: [List<u8>], name: Str) -> Size {
 fn split<S: Scanner>(edit records: Export<S>, take frame: Frame, options: Options) -> Exit {
   proved require records.is_between_records() and frame.room(options.limit.bytes) >= 1
 
+  claim if succeeds { is_earned(result) }
+
   // None of --limit is held back, which would divide groups and set aside records that fit.
   claim before Splitter.split(splitter, _) { splitter.limit() == options.limit.bytes }
 
@@ -158,6 +164,8 @@ fn split<S: Scanner>(edit records: Export<S>, take frame: Frame, options: Option
   claim before Splitter.split(splitter, _) {
     splitter.expects_line_endings == (options.format is :csv)
   }
+
+  claim before Splitter.split(splitter, _) { splitter.is_resuming == options.resume }
 
   layout = Layout { folder: options.out.path(), extension: options.format.name }
   output = Output.open(layout, is_resuming: options.resume)
@@ -199,6 +207,8 @@ fn split<S: Scanner>(edit records: Export<S>, take frame: Frame, options: Option
 }
 
 fn run(options: Options) -> Exit {
+  claim is_earned(result)
+
   split_export(options) catch e {
     match e {
       Refusal(refusal) => report(:refused, refusal.message)
@@ -215,6 +225,11 @@ spec fn has_split_all(is_any_set_aside: Bool) -> Bool {
   any Splitter.split(splitter, _) returned _ {
     (splitter.output.set_aside_count > 0) == is_any_set_aside
   }
+}
+
+spec fn is_earned(exit: Exit) -> Bool {
+  (exit is not :success or has_split_all(is_any_set_aside: false))
+    and (exit is not :set_aside or has_split_all(is_any_set_aside: true))
 }
 
 fn main() -> u8 {

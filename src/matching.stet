@@ -3,11 +3,28 @@
 part of splitter
 
 fn Splitter.match_old_files<S: Scanner>(edit self, edit export: Export<S>) {
-  {
-    while @output.has_unmatched_part() { @match_part(edit export) }
+  proved require export.is_between_records() and @is_ready() and @packer.held() == []
+  claim never uses files except [files.read]
+  claim never uses Stdout
+  claim @has_settings_of(old self) and @has_checked_endings_since(old self)
+  claim @output.announce_error == old @output.announce_error
+  claim if succeeds {
+    @output.has_matched() and @has_followed(export, old self, old export)
+  }
 
-    // The records among any later set-aside ones were in the open part when the last run stopped.
-    while not @output.has_matched() { _ = @match_next(edit export) }
+  {
+    while not @output.has_matched() {
+      invariant @has_settings_of(old self) and @has_checked_endings_since(old self)
+      invariant @has_followed(export, old self, old export)
+      invariant not @output.has_unmatched_part() or @packer.held() == []
+
+      // The records among any later set-aside ones were in the open part when the last run stopped.
+      if @output.has_unmatched_part() {
+        @match_part(edit export)
+      } else {
+        _ = @match_next(edit export)
+      }
+    }
   } catch io.Error(e) {
     if e.reason is :canceled { fail InputError.interrupted }
     fail Mismatch.unreadable(e)
@@ -17,11 +34,25 @@ fn Splitter.match_old_files<S: Scanner>(edit self, edit export: Export<S>) {
 }
 
 fn Splitter.match_part<S: Scanner>(edit self, edit export: Export<S>) {
+  proved require export.is_between_records() and @is_ready() and @packer.held() == []
+  claim @has_settings_of(old self) and @has_checked_endings_since(old self)
+  claim if succeeds {
+    @has_followed(export, old self, old export) and @packer.held() == []
+  }
+
+  // What is known of the file comes from reading it.
+  claim before Output.count_old_part(_, _, file) { file.is_faithful() }
+
   var file = OldFile.open(@output.next_part_path()), is_first = true
   if file.size > @packer.limit { fail Mismatch.over_limit(file.path) }
   file.compare(@packer.frame.opening)
   while not file.has_difference
       and (is_first or file.unmatched_size() > @packer.frame.closing.size) {
+    invariant @has_settings_of(old self) and @has_checked_endings_since(old self)
+    invariant @has_followed(export, old self, old export) and is_first == (@packer.held() == [])
+    invariant file.is_faithful()
+    invariant file.expected == @packer.frame.opening + @packer.held().join(@packer.frame.separator)
+
     if not @match_next(edit export) { continue }
     if not is_first { file.compare(@packer.frame.separator) }
     file.compare(export.record)
@@ -30,12 +61,31 @@ fn Splitter.match_part<S: Scanner>(edit self, edit export: Export<S>) {
 
   file.compare(@packer.frame.closing)
   file.finish()
+  @finish_old_part(file)
+}
+
+fn Splitter.finish_old_part(edit self, file: OldFile) {
+  proved require @is_ready() and file.is_matched()
+  proved require file.expected == @packer.frame.file(@packer.held())
+  claim @has_settings_of(old self) and @records == old @records
+  claim @is_ready() and @packer.held() == []
+
   @old_group = OldGroup.of(@packer.key)
-  @output.count_part(@packer.finish() else panic("a part that matches has a record"))
+  part = @packer.finish() else panic("a part that matches has a record")
+  @output.count_old_part(part, file)
+  @records_to_last_old_part = proof_only(@record_count)
 }
 
 // Returns true if the next record is now in the open part, and false if it was set aside.
 fn Splitter.match_next<S: Scanner>(edit self, edit export: Export<S>) -> Bool {
+  proved require export.is_between_records() and @is_ready()
+  claim @has_settings_of(old self) and @has_checked_endings_since(old self)
+  claim if succeeds {
+    @has_followed(export, old self, old export)
+      and @output.parts == old @output.parts
+      and @packer.held() == old @packer.held() + if result { [export.record] } else { [] }
+  }
+
   next = export.next(@packer.room())
   match next {
     :fits => @hold(export.record, export.scanner.key())
@@ -51,6 +101,16 @@ fn Splitter.match_next<S: Scanner>(edit self, edit export: Export<S>) -> Bool {
 
 // Adds a record to the open part, which has to have room for it.
 fn Splitter.hold(edit self, text: [u8], key: [u8]?) {
+  spec records = old @records + [Record { text, key }]
+  proved require @is_ready() and text.size <= @packer.room()
+  claim @has_settings_of(old self) and @records == old @records
+  claim @has_checked_ending(@record_count + 1, text)
+  claim if succeeds {
+    @accounts_for(records)
+      and @has_group_of(records)
+      and @packer.held() == old @packer.held() + [text]
+  }
+
   if key is none { @warn_of_missing_key() }
   @check_ending(text.last())
   number = @record_count + 1
@@ -69,26 +129,103 @@ fn Splitter.hold(edit self, text: [u8], key: [u8]?) {
 // The record is read to its end before it's judged, since damage such as a quote that is never
 // closed can look like a large record.
 fn Splitter.match_set_aside<S: Scanner>(edit self, edit export: Export<S>) {
+  proved require not @packer.fits([export.record])
+  proved require export.has_record() and export.text() == export.record and @is_ready()
+  claim @has_settings_of(old self) and @records == old @records
+  claim if succeeds {
+    spec records = @records + [export.latest()]
+    export.is_between_records()
+      and export.name() == old export.name()
+      and @accounts_for(records)
+      and @has_group_of(records)
+      and @has_checked_ending(@record_count + 1, export.text())
+      and @packer.held() == old @packer.held()
+      and @output.parts == old @output.parts
+  }
+
+  claim every contents: List<u8> {
+    if succeeds and io.holds(export.name(), contents) {
+      export.remaining_from_latest(contents) == (old export).remaining_from_latest(contents)
+    }
+  }
+
+  // What is known of the file comes from reading it.
+  claim before Output.count_old_set_aside(_, _, file) { file.is_faithful() }
+
   number = @record_count + 1
   path = @output.layout.set_aside_path(number)
   if @output.next_old_set_aside() != number {
-    while export.is_mid_record { export.next_piece() }
+    while export.is_mid_record {
+      invariant export.has_record()
+
+      export.next_piece()
+    }
+
     if not @output.has_unmatched_part() { fail Mismatch.missing(path) }
     fail Mismatch.missing_or_differs(path, @output.next_part_path())
   }
 
-  var file = OldFile.open(path), last_byte = export.record.last()
-  file.compare(@packer.frame.opening)
+  var file = OldFile.open(path)
+  last_byte = compare_large_record(edit export, edit file, @packer.frame)
+  @check_ending(last_byte)
+  file.finish()
+  @finish_old_set_aside(file, proof_only(export.text()), export.scanner.key())
+}
+
+// Returns the record's last byte.
+fn compare_large_record<S: Scanner>(
+  edit export: Export<S>,
+  edit file: OldFile,
+  frame: Frame,
+) -> u8? {
+  proved require export.has_record() and export.text() == export.record and file.expected == []
+  claim export.name() == old export.name() and file.name() == old file.name()
+  claim if succeeds {
+    export.is_between_records()
+      and export.text().size >= old export.text().size
+      and result == export.text().last()
+      and file.expected == frame.file([export.text()])
+  }
+
+  claim if succeeds { file.stays_faithful(old file) }
+  claim every contents: List<u8> {
+    if succeeds and io.holds(export.name(), contents) {
+      export.remaining_from_latest(contents) == (old export).remaining_from_latest(contents)
+    }
+  }
+
+  var last_byte = export.record.last()
+  file.compare(frame.opening)
   file.compare(export.record)
   while export.is_mid_record {
+    invariant export.has_record() and export.name() == old export.name()
+    invariant file.name() == old file.name() and file.stays_faithful(old file)
+    invariant file.expected == frame.opening + export.text()
+    invariant export.text().size >= old export.text().size and last_byte == export.text().last()
+    invariant every contents: List<u8> {
+      if io.holds(export.name(), contents) {
+        export.remaining_from_latest(contents) == (old export).remaining_from_latest(contents)
+      }
+    }
+
     export.next_piece()
     file.compare(export.record)
     last_byte = export.record.last() else last_byte
   }
 
-  @check_ending(last_byte)
-  file.compare(@packer.frame.closing)
-  file.finish()
-  @output.count_set_aside(number, proof_only(@packer.frame.file([export.text()])))
-  @packer.note_key(export.scanner.key())
+  file.compare(frame.closing)
+  last_byte
+}
+
+fn Splitter.finish_old_set_aside(edit self, file: OldFile, text: ProofOnly<List<u8>>, key: [u8]?) {
+  spec record = Record { text, key }
+  proved require @is_ready() and text.size > @packer.room()
+  proved require file.is_matched() and file.expected == @packer.frame.file([text])
+  claim @has_settings_of(old self) and @records == old @records
+  claim @packer.held() == old @packer.held() and @output.parts == old @output.parts
+  claim @accounts_for(@records + [record]) and @has_group_of(@records + [record])
+
+  @output.count_old_set_aside(@record_count + 1, file)
+  proof adds_aside_file(@records, record, @packer.frame, @packer.room())
+  @packer.note_key(key)
 }

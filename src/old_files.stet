@@ -91,13 +91,41 @@ pub type OldFile {
   pub readonly path: Path,
   pub readonly size: Size,
   pub readonly has_difference: Bool = false,
+  pub readonly expected: ProofOnly<List<u8>> = proof_only([]),  // The pieces so far.
   matched_size: Size = 0,
   file: io.File,
   buffer: List<u8> = [],
   buffer_offset: Size = 0,  // Where in the file the buffer's bytes are from.
 }
 
+pub spec fn OldFile.name(self) -> Text { @file.name }
+
+// Whether all that has been found out about the file is true of `contents`.
+pub spec fn OldFile.describes(self, contents: [u8]) -> Bool {
+  @size == contents.size
+    and @buffer_offset <= @matched_size <= @buffer_offset + @buffer.size <= @size
+    and @buffer == contents[@buffer_offset..@buffer_offset + @buffer.size]
+    and (@has_difference or @expected == contents[..@matched_size])
+}
+
+pub spec fn OldFile.is_faithful(self) -> Bool {
+  every contents: List<u8> {
+    if io.holds(@name(), contents) { @describes(contents) }
+  }
+}
+
+// The same, if the reads that led to `start` were faithful too.
+pub spec fn OldFile.stays_faithful(self, start: OldFile) -> Bool {
+  every contents: List<u8> {
+    if io.holds(@name(), contents) and start.describes(contents) { @describes(contents) }
+  }
+}
+
 pub fn OldFile.open(path: Path) -> OldFile {
+  claim if succeeds {
+    result.name() == path.display() and result.expected == [] and result.is_faithful()
+  }
+
   file = io.open(path)
   if file.stat().kind is not :file { fail Mismatch.stray(path) }
   OldFile { path, size: file.size(), file }
@@ -106,6 +134,10 @@ pub fn OldFile.open(path: Path) -> OldFile {
 pub fn OldFile.unmatched_size(self) -> Int { @size - @matched_size }
 
 pub fn OldFile.compare(edit self, piece: [u8]) {
+  claim @name() == old @name() and @expected == old @expected + piece
+  claim if succeeds { @stays_faithful(old self) }
+
+  @expected = proof_only(@expected + piece)
   if piece.size > @unmatched_size() { @has_difference = true }
   if @has_difference { return }
   if @matched_size + piece.size > @buffer_offset + @buffer.size {
@@ -121,7 +153,15 @@ pub fn OldFile.compare(edit self, piece: [u8]) {
   }
 }
 
-// Fails unless the file is just the pieces that it was compared with.
+// Whether the file is just the pieces that it was compared with.
+pub fn OldFile.is_matched(self) -> Bool {
+  claim every contents: List<u8> {
+    if @describes(contents) and result { contents == @expected }
+  }
+
+  not @has_difference and @matched_size == @size
+}
+
 pub fn OldFile.finish(self) {
-  if @has_difference or @unmatched_size() > 0 { fail Mismatch.differs(@path) }
+  if not @is_matched() { fail Mismatch.differs(@path) }
 }

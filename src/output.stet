@@ -5,7 +5,7 @@ import system
 import tasks
 import ./draft { Draft }
 import ./layout { Layout, is_part_name, set_aside_name }
-import ./old_files { OldFiles }
+import ./old_files { OldFile, OldFiles }
 import ./packer { Part }
 
 // How long a path may wait for its reader after a signal.
@@ -46,6 +46,7 @@ pub BadFolder is Shown {
 
 pub fn Output.open(take layout: Layout, is_resuming: Bool) -> Output {
   claim if succeeds { result.parts == [] and result.aside_files == [] }
+  claim if succeeds { is_resuming or result.has_matched() }
 
   (lock, old_files) = reserve(layout, is_resuming) catch io.Error(e) {
     // A disk that is full or failing says nothing about the choice of folder.
@@ -114,15 +115,25 @@ pub fn Output.next_unmatched_path(self) -> Path {
   @next_part_path()
 }
 
-// Counts a part that is in the folder, under the next number.
-pub fn Output.count_part(edit self, part: Part) {
+pub fn Output.count_old_part(edit self, part: Part, file: OldFile) {
+  proved require file.is_matched() and file.expected == part.bytes
+
+  @count_part(part)
+}
+
+pub fn Output.count_old_set_aside(edit self, record_number: Int, file: OldFile) {
+  proved require file.is_matched()
+
+  @count_set_aside(record_number, file.expected)
+}
+
+fn Output.count_part(edit self, part: Part) {
   @part_count += 1
   @records_in_parts += part.record_count
   @parts = proof_only(@parts + [part])
 }
 
-// Counts a file that is in set-aside/.
-pub fn Output.count_set_aside(edit self, record_number: Int, bytes: ProofOnly<List<u8>>) {
+fn Output.count_set_aside(edit self, record_number: Int, bytes: ProofOnly<List<u8>>) {
   @set_aside_count += 1
   @aside_files = proof_only(@aside_files + [AsideFile { number: record_number, bytes }])
 }
@@ -130,6 +141,7 @@ pub fn Output.count_set_aside(edit self, record_number: Int, bytes: ProofOnly<Li
 // It doesn't fail for lack of a reader, since there may be more records in hand to save. That's
 // left to `check_announcements`.
 pub fn Output.save_part(edit self, part: Part) {
+  proved require @has_matched()
   claim before announce(announced) { io.save_new(announced, part.bytes, _) returned _ }
   claim io.save_new.calls.size <= 1 and announce.calls.size <= 1
   claim if succeeds { @parts == old @parts + [part] }
@@ -137,7 +149,7 @@ pub fn Output.save_part(edit self, part: Part) {
     announce returned _ and old @announce_error is none
   }
 
-  claim @aside_files == old @aside_files
+  claim @aside_files == old @aside_files and @has_matched()
 
   path = @next_part_path()
 
@@ -151,6 +163,10 @@ pub fn Output.save_part(edit self, part: Part) {
 }
 
 pub fn Output.announce_old_parts(edit self, from: Int) {
+  proved require @has_matched()
+  claim @has_matched() and @parts == old @parts and @aside_files == old @aside_files
+  claim if succeeds { @announce_error is none }
+
   for number in from..=@old_files.part_count { @announce_or_log(@layout.part_path(number)) }
   @check_announcements()
 }
@@ -188,6 +204,7 @@ pub fn Output.start_draft(self) -> Draft { Draft.create(@layout.folder) }
 
 pub fn Output.set_aside(edit self, record_number: Int, take draft: Draft) {
   spec file = AsideFile { number: record_number, bytes: (old draft).contents }
+  proved require @has_matched()
   claim if succeeds {
     @aside_files == old @aside_files + [file]
       and any Draft.save_new(saved, _) returned _ { saved.contents == file.bytes }
@@ -195,7 +212,7 @@ pub fn Output.set_aside(edit self, record_number: Int, take draft: Draft) {
 
   claim io.rename_new.calls.size <= 1
   claim if fails { @aside_files == old @aside_files }
-  claim @parts == old @parts
+  claim @parts == old @parts and @has_matched()
 
   path = @layout.set_aside_path(record_number)
   if @set_aside_count == 0 { io.make_folders(@layout.set_aside_folder()) }

@@ -93,6 +93,7 @@ pub fn Packer.note_key(edit self, key: [u8]?) {
 // Returns the last part, or none if no record is held.
 pub fn Packer.finish(edit self) -> Part? {
   claim @frame == old @frame and @limit == old @limit and @held() == []
+  claim @key is none and @group == []
   claim if result is some(part) { @is_valid(part) and part.records == old @held() }
   claim (result is none) == (old @held() == [])
 

@@ -15,6 +15,9 @@ pub type Splitter {
   pub readonly output: Output,
   record_count: Size = 0,  // How many are in a part, held for one or set aside.
   pub readonly records: ProofOnly<List<Record>> = proof_only([]),  // Those records.
+
+  // How many records there are as far as the last one in an old part. Packing starts afresh there.
+  records_to_last_old_part: ProofOnly<Int> = proof_only(0),
   packer: Packer,
   old_group: OldGroup = :closed,
   expects_keys: Bool,  // --key was given, and every record so far has had it.
@@ -68,7 +71,9 @@ spec fn Splitter.accounts_for(self, records: [Record]) -> Bool {
 
 // What the packer keeps together is the group that the export's keys make.
 spec fn Splitter.has_group_of(self, records: [Record]) -> Bool {
-  @packer.key == last_key(records) and @packer.group == kept(last_group(records), @packer.room())
+  if not (0 <= @records_to_last_old_part <= records.size) { return false }
+  later = records[@records_to_last_old_part..]
+  @packer.key == last_key(later) and @packer.group == kept(last_group(later), @packer.room())
 }
 
 pub spec fn Splitter.is_ready(self) -> Bool { @accounts_for(@records) and @has_group_of(@records) }
@@ -80,6 +85,23 @@ pub spec fn Splitter.has_saved_all(self) -> Bool {
 // What the whole export holds, given what is left of it.
 spec fn Splitter.with_rest(self, rest: Found) -> Found {
   Found { ..rest, records: @records + rest.records }
+}
+
+// Since `start`, the splitter has taken just the records that the export has given up.
+spec fn Splitter.has_followed<S: Scanner>(
+  self,
+  export: Export<S>,
+  start: Splitter,
+  start_export: Export<S>,
+) -> Bool {
+  @is_ready()
+    and export.is_between_records()
+    and export.name() == start_export.name()
+    and every contents: List<u8> {
+      if io.holds(export.name(), contents) {
+        start.with_rest(start_export.remaining(contents)) == @with_rest(export.remaining(contents))
+      }
+    }
 }
 
 pub spec fn Splitter.limit(self) -> Int { @packer.limit }
@@ -100,6 +122,13 @@ spec fn Splitter.has_checked_endings(self) -> Bool {
   every at, record in @records { @has_checked_ending(at + 1, record.text) }
 }
 
+// The same, for the records that have been added since `start`.
+spec fn Splitter.has_checked_endings_since(self, start: Splitter) -> Bool {
+  start.records.is_prefix_of(@records) and every at in start.records.size..@records.size {
+    @has_checked_ending(at + 1, @records[at].text)
+  }
+}
+
 pub fn Splitter.new(
   take output: Output,
   take frame: Frame,
@@ -118,35 +147,38 @@ pub fn Splitter.new(
 
 pub fn Splitter.split<S: Scanner>(edit self, edit export: Export<S>) {
   proved require export.is_between_records() and @is_ready() and @records == []
+  proved require (@is_resuming or @output.has_matched()) and @output.announce_error is none
   claim @has_settings_of(old self)
+  claim before Output.save_part(_, part) { part.bytes.size <= old @limit() }
 
   // Whatever stops a run without --resume, the records so far are saved, unless it's a part that
   // can't be.
   claim @has_saved_all() or (fails and (@is_resuming or io.save_new failed _))
 
   // With --resume, the open part is saved only once the export has no more records.
-  claim before Splitter.save_last_part(_) {
-    not old @is_resuming or Splitter.add_records returned _
-  }
+  claim not @is_resuming or Splitter.add_records returned _ or Splitter.save_last_part never called
 
   claim if succeeds or fails InputError(_) { @output.announce_error is none }
 
   // No row is saved without its line ending, unless there's a warning with its number.
   claim @has_checked_endings()
 
-  // What's saved is all of the export's records, or all that come before its damage.
+  // The old files and the new hold all of the export's records. Without --resume, they hold all
+  // that come before any damage.
   claim every contents: List<u8> {
     if io.holds(export.name(), contents) {
       spec found = (old export).remaining(contents)
       (if succeeds { found == Found { records: @records } })
-        and (if fails InputError(:damaged(problem, _)) {
+        and (if not @is_resuming and fails InputError(:damaged(problem, _)) {
           found == Found { records: @records, problem }
         })
     }
   }
 
-  @match_old_files(edit export)
-  @output.announce_old_parts(@announce_from)
+  if @is_resuming {
+    @match_old_files(edit export)
+    @output.announce_old_parts(@announce_from)
+  }
 
   // A pipe can't be read again, so the records that arrived whole are saved whatever follows them.
   // But --resume promises to supply them again, and a short part would shift all the later ones.
@@ -161,14 +193,16 @@ pub fn Splitter.split<S: Scanner>(edit self, edit export: Export<S>) {
 }
 
 fn Splitter.add_records<S: Scanner>(edit self, edit export: Export<S>) {
-  proved require export.is_between_records() and @is_ready() and @records == []
-  claim @has_settings_of(old self) and export.name() == old export.name()
+  proved require export.is_between_records() and @is_ready()
+  proved require @output.has_matched() and @output.announce_error is none
+  claim @has_settings_of(old self) and @output.has_matched() and export.name() == old export.name()
   claim if succeeds { export.has_ended() }
-  claim @has_checked_endings()
+  claim if fails InputError(_) { @output.announce_error is none }
+  claim @has_checked_endings_since(old self)
   claim if fails LostPart(_) { io.save_new failed _ } else { @accounts_for(@records) }
   claim every contents: List<u8> {
     if io.holds(export.name(), contents) {
-      spec found = (old export).remaining(contents)
+      spec found = (old self).with_rest((old export).remaining(contents))
       (if succeeds { found == @with_rest(export.remaining(contents)) })
         and (if fails InputError(:damaged(problem, _)) {
           found == Found { records: @records, problem }
@@ -177,12 +211,9 @@ fn Splitter.add_records<S: Scanner>(edit self, edit export: Export<S>) {
   }
 
   loop {
-    invariant export.is_between_records() and @is_ready() and @has_checked_endings()
-    invariant every contents: List<u8> {
-      if io.holds(export.name(), contents) {
-        (old export).remaining(contents) == @with_rest(export.remaining(contents))
-      }
-    }
+    invariant @has_followed(export, old self, old export)
+    invariant @output.has_matched() and @output.announce_error is none
+    invariant @has_checked_endings_since(old self)
 
     next = export.next(@packer.room())
     match next {
@@ -200,8 +231,8 @@ fn Splitter.add_records<S: Scanner>(edit self, edit export: Export<S>) {
 
 fn Splitter.pack(edit self, text: [u8], key: [u8]?) {
   spec records = old @records + [Record { text, key }]
-  proved require @is_ready() and text.size <= @packer.room()
-  claim @has_settings_of(old self) and @records == old @records
+  proved require @is_ready() and @output.has_matched() and text.size <= @packer.room()
+  claim @has_settings_of(old self) and @output.has_matched() and @records == old @records
   claim if succeeds { @accounts_for(records) and @has_group_of(records) }
   claim @has_checked_ending(@record_count + 1, text)
 
@@ -213,6 +244,8 @@ fn Splitter.pack(edit self, text: [u8], key: [u8]?) {
 }
 
 fn save_parts(edit output: Output, parts: [Part]) {
+  proved require output.has_matched()
+  claim output.has_matched()
   claim if succeeds {
     output.parts == old output.parts + parts and output.aside_files == old output.aside_files
   }
@@ -245,7 +278,9 @@ fn Splitter.set_aside<S: Scanner>(edit self, edit export: Export<S>) {
   // What has been read of the record is already too large for a part by itself.
   proved require not @packer.fits([export.record])
   proved require export.has_record() and export.text() == export.record and @is_ready()
+  proved require @output.has_matched()
   claim @has_settings_of(old self)
+    and @output.has_matched()
     and @records == old @records
     and export.name() == old export.name()
   claim if succeeds {
@@ -295,7 +330,7 @@ fn Splitter.set_aside<S: Scanner>(edit self, edit export: Export<S>) {
 }
 
 fn Splitter.save_last_part(edit self) {
-  proved require @accounts_for(@records)
+  proved require @accounts_for(@records) and @output.has_matched()
   claim @has_settings_of(old self) and @records == old @records
   claim @has_saved_all() or (fails and io.save_new failed _)
 
