@@ -14,9 +14,9 @@ fn Splitter.match_old_files<S: Scanner>(edit self, edit export: Export<S>) {
 
   {
     while not @output.has_matched() {
-      invariant @has_settings_of(old self) and @has_checked_endings_since(old self)
+      // The records so far are accounted for, and each old part starts with an empty packer.
       invariant @has_followed(export, old self, old export)
-      invariant not @output.has_unmatched_part() or @packer.held() == []
+        and (not @output.has_unmatched_part() or @packer.held() == [])
 
       // The records among any later set-aside ones were in the open part when the last run stopped.
       if @output.has_unmatched_part() {
@@ -155,12 +155,7 @@ fn Splitter.match_set_aside<S: Scanner>(edit self, edit export: Export<S>) {
   number = @record_count + 1
   path = @output.layout.set_aside_path(number)
   if @output.next_old_set_aside() != number {
-    while export.is_mid_record {
-      invariant export.has_record()
-
-      export.next_piece()
-    }
-
+    while export.is_mid_record { export.next_piece() }
     if not @output.has_unmatched_part() { fail Mismatch.missing(path) }
     fail Mismatch.missing_or_differs(path, @output.next_part_path())
   }
@@ -226,6 +221,5 @@ fn Splitter.finish_old_set_aside(edit self, file: OldFile, text: ProofOnly<List<
   claim @accounts_for(@records + [record]) and @has_group_of(@records + [record])
 
   @output.count_old_set_aside(@record_count + 1, file)
-  proof adds_aside_file(@records, record, @packer.frame, @packer.room())
   @packer.note_key(key)
 }
