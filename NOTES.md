@@ -1,5 +1,10 @@
 # Notes
 
+## Open question
+- Should `--max-records` cut a group in order to fill a part? The ticket doesn't mention `--key`, so
+  rule 4 stands: a part ends short of N records if the next group would take it past N. A group of
+  more than N records wouldn't fit in an empty part, so it's divided, and rule 14 holds too.
+
 ## Rules that must always hold
 1. No part is larger than my limit, counting its header and closing text.
 2. Every record appears exactly once, whole and unchanged, in a part or among those set aside. The
@@ -19,11 +24,15 @@
 12. If every run had `--resume` and the same export and options, then however they were stopped or
     killed, the finished parts and set-aside files are those of one unbroken run.
 13. If the old files don't match my export, nothing is saved or announced.
+14. With `--max-records N`, no part that's saved or announced has more than N records.
 
 ## Other rules
 Parts
+- Records fit in a part if they're within both `--limit` and any `--max-records`.
+- `--max-records` is read as a 64-bit integer, so a number above 2^63 - 1 is refused.
 - A group that is too large for any part starts a new part, and later groups may share its last one.
-- A part that is exactly full waits for the next record or the end of the run.
+- A part that is exactly full, of bytes or of records, waits for the next record that isn't set
+  aside, or the end of the run.
 - Setting a record aside doesn't stop the run, but makes it exit with 1, so that a script which
   uploads the parts can't miss that some records aren't in them.
 - A record that is set aside leaves its group behind. The rest of the group goes into the parts, and
@@ -56,7 +65,9 @@ Parts
 
 Resuming
 - An old part holds the export's next records that fit in a part, byte for byte, and at least one.
-  It needn't be full, but has to be within `--limit`.
+  It needn't be full, but has to be within `--limit` and any `--max-records`.
+- An old part that goes on after N matching records is a mismatch at once, whatever comes next in the
+  export.
 - The old set-aside files are exactly those that this run would write, as far as the last record
   that any old file holds. The records between the last old part and the last old set-aside record
   have to fit in one part, or else the next part counts as missing.
