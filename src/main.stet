@@ -181,6 +181,7 @@ fn split<S: Scanner>(edit records: Export<S>, take frame: Frame, options: Option
     output,
     frame,
     options.limit.bytes,
+    options.max_records,
     expects_keys: options.key is not none,
     expects_line_endings: options.format is :csv,
     is_resuming: options.resume,

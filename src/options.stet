@@ -2,6 +2,7 @@
 import cli
 import csv
 import settings
+import ./packer { MaxRecords }
 
 // Cuts an export into numbered files under a size limit, and prints each one's path when it's
 // finished. Records that are too large for any part go in the folder's set-aside/.
@@ -9,6 +10,7 @@ pub data Options {
   file: cli.FileOrDash?,  // the export, which is standard input by default
   format: Format,  // CSV rows under a header, or the elements of one JSON array
   limit: Limit,  // the largest part, as in 5000, 10MB (10,000,000) or 10MiB
+  max_records: MaxRecords?,  // the most records in a part, not counting the header
   out: cli.File,  // the folder for the parts
   key: Text?,  // keep consecutive records together if this field is the same
   separator: Separator?,  // what is between CSV cells: one character, or "tab" (default: a comma)
@@ -31,6 +33,7 @@ pub Options is cli.Cli {
   file as "FILE",
   format as "-f --format",
   limit as "-l --limit SIZE",
+  max_records as "--max-records N",
   out as "-o --out FOLDER",
   key as "-k --key NAME",
   separator as "-s --separator CHAR",

@@ -9,9 +9,12 @@ import ./frame { Frame }
 // A finished file. `records` exists only for the claims, and says what the file holds.
 pub data Part { bytes: List<u8>, record_count: Size, records: ProofOnly<List<List<u8>>> }
 
+pub type MaxRecords = Int where it >= 1, "must be 1 or more"
+
 pub type Packer {
   pub readonly frame: Frame,
   pub readonly limit: Size,
+  pub readonly max_records: MaxRecords?,
   pub readonly key: List<u8>? = none,  // The newest group's key.
 
   // All of the newest group, including any records that have left in a part.
@@ -29,18 +32,31 @@ pub type Packer {
 // The records that were added and aren't in a part yet.
 pub spec fn Packer.held(self) -> [List<u8>] { @earlier.records + @newest.records }
 
-pub spec fn Packer.fits(self, records: [List<u8>]) -> Bool { @frame.file(records).size <= @limit }
-
-// A part has at least one record, is nothing but its records in the frame, and is within the limit.
-pub spec fn Packer.is_valid(self, part: Part) -> Bool {
-  part.records.size > 0 and part.bytes == @frame.file(part.records) and part.bytes.size <= @limit
+pub spec fn Packer.fits(self, records: [List<u8>]) -> Bool {
+  @frame.file(records).size <= @limit and if @max_records is some(most) { records.size <= most }
 }
 
-pub fn Packer.new(take frame: Frame, limit: Size) -> Packer {
-  claim result.frame == old frame and result.limit == limit
+// A part has at least one record, is nothing but its records in the frame, and is within the
+// limits.
+pub spec fn Packer.is_valid(self, part: Part) -> Bool {
+  part.records.size > 0 and part.bytes == @frame.file(part.records) and @fits(part.records)
+}
+
+pub spec fn Packer.has_settings_of(self, other: Packer) -> Bool {
+  @frame == other.frame and @limit == other.limit and @max_records == other.max_records
+}
+
+pub fn Packer.new(take frame: Frame, limit: Size, max_records: MaxRecords?) -> Packer {
+  claim result.frame == old frame and result.limit == limit and result.max_records == max_records
   claim result.held() == [] and result.group == []
 
-  Packer { earlier: Batch.new(frame.separator), newest: Batch.new(frame.separator), frame, limit }
+  Packer {
+    earlier: Batch.new(frame.separator),
+    newest: Batch.new(frame.separator),
+    frame,
+    limit,
+    max_records,
+  }
 }
 
 // Returns the size of the largest record that `add` takes.
@@ -50,7 +66,7 @@ pub fn Packer.room(self) -> Int { @frame.room(@limit) }
 // out to be too large for any part: the one before the group, and the group's first.
 pub fn Packer.add(edit self, record: [u8], key: [u8]?) -> List<Part> {
   proved require @fits([record])
-  claim @frame == old @frame and @limit == old @limit and @key == key
+  claim @has_settings_of(old self) and @key == key
   claim @group == if key is not none and key == old @key { old @group + [record] } else { [record] }
   claim every part in result { @is_valid(part) }
 
@@ -81,7 +97,7 @@ pub fn Packer.add(edit self, record: [u8], key: [u8]?) -> List<Part> {
 // Ends the newest group, unless `key` continues it. `add` does this itself, so call it only for a
 // record that is set aside.
 pub fn Packer.note_key(edit self, key: [u8]?) {
-  claim @frame == old @frame and @limit == old @limit and @key == key and @held() == old @held()
+  claim @has_settings_of(old self) and @key == key and @held() == old @held()
   claim @group == if key is not none and key == old @key { old @group } else { [] }
 
   if key is not none and key == @key { return }
@@ -92,7 +108,7 @@ pub fn Packer.note_key(edit self, key: [u8]?) {
 
 // Returns the last part, or none if no record is held.
 pub fn Packer.finish(edit self) -> Part? {
-  claim @frame == old @frame and @limit == old @limit and @held() == []
+  claim @has_settings_of(old self) and @held() == []
   claim @key is none and @group == []
   claim if result is some(part) { @is_valid(part) and part.records == old @held() }
   claim (result is none) == (old @held() == [])
@@ -105,7 +121,12 @@ pub fn Packer.finish(edit self) -> Part? {
 pub fn Packer.has_room_for(self, record: [u8]) -> Bool {
   claim result == @fits(@held() + [record])
 
-  size_before(@earlier) + size_before(@newest) + record.size <= @room()
+  size_before(@earlier) + size_before(@newest) + record.size <= @room() and not @has_max_records()
+}
+
+// Whether the open part can take no more records, however small they are.
+fn Packer.has_max_records(self) -> Bool {
+  @max_records is some(most) and @earlier.count + @newest.count >= most
 }
 
 // Returns how many bytes the batch takes up in front of another record.

@@ -5,8 +5,8 @@ fn key_of(record: Str) -> [u8]? {
   if record[0].is_letter() { record.bytes[..1] } else { none }
 }
 
-fn pack(frame: Frame, limit: Size, records: [Text]) -> List<Text> {
-  var packer = Packer.new(frame, limit), parts = List<Part>()
+fn pack(frame: Frame, limit: Size, records: [Text], max_records: MaxRecords? = none) -> List<Text> {
+  var packer = Packer.new(frame, limit, max_records), parts = List<Part>()
   for record in records {
     if record.size > packer.room() {
       packer.note_key(key_of(record))
@@ -22,6 +22,11 @@ fn pack(frame: Frame, limit: Size, records: [Text]) -> List<Text> {
 // Each part has room for three records of one byte.
 fn pack_by_threes(records: Str) -> List<Text> {
   pack(Frame.for_json(), 7, records.words().map(word => "{word}"))
+}
+
+// Each part has bytes to spare.
+fn pack_at_most(max_records: MaxRecords, records: Str) -> List<Text> {
+  pack(Frame.for_json(), 99, records.words().map(word => "{word}"), max_records)
 }
 
 test "the brackets and commas of JSON count toward the limit" {
@@ -57,4 +62,20 @@ test "only consecutive records form a group" {
 test "a record that is set aside ends a group only if its key is different" {
   expect pack_by_threes("x y a a_too_large a") == ["[x,y]", "[a,a]"]
   expect pack_by_threes("a a b_too_large a a") == ["[a,a]", "[a,a]"]
+}
+
+test "a part takes no more than the most records, and no empty one follows a full one" {
+  expect pack_at_most(2, "1 2 3 4 5") == ["[1,2]", "[3,4]", "[5]"]
+  expect pack_at_most(2, "1 2 3 4") == ["[1,2]", "[3,4]"]
+  expect pack_at_most(1, "1 2") == ["[1]", "[2]"]
+}
+
+test "a group that would take the open part past the most records moves whole to the next" {
+  expect pack_at_most(3, "a a b b c") == ["[a,a]", "[b,b,c]"]
+  expect pack_at_most(3, "a b b b") == ["[a]", "[b,b,b]"]
+}
+
+test "a group with more than the most records starts its own part, and shares its last" {
+  expect pack_at_most(3, "a b b b b c c") == ["[a]", "[b,b,b]", "[b,c,c]"]
+  expect pack_at_most(1, "a a b") == ["[a]", "[a]", "[b]"]
 }

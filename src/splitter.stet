@@ -7,7 +7,7 @@ import ./frame { Frame }
 import ./old_files { Mismatch, OldFile }
 import ./old_group { OldGroup }
 import ./output { AsideFile, LostPart, Output }
-import ./packer { Packer, Part }
+import ./packer { MaxRecords, Packer, Part }
 import ./rules { Found, Record }
 import ./scanning { Scanner }
 
@@ -107,8 +107,7 @@ spec fn Splitter.has_followed<S: Scanner>(
 pub spec fn Splitter.limit(self) -> Int { @packer.limit }
 
 spec fn Splitter.has_settings_of(self, other: Splitter) -> Bool {
-  @packer.frame == other.packer.frame
-    and @packer.limit == other.packer.limit
+  @packer.has_settings_of(other.packer)
     and @expects_line_endings == other.expects_line_endings
     and @is_resuming == other.is_resuming
 }
@@ -133,6 +132,7 @@ pub fn Splitter.new(
   take output: Output,
   take frame: Frame,
   limit: Size,
+  max_records: MaxRecords?,
   expects_keys: Bool,
   expects_line_endings: Bool,
   is_resuming: Bool,
@@ -141,7 +141,7 @@ pub fn Splitter.new(
   proved require frame.room(limit) >= 1 and output.parts == [] and output.aside_files == []
   claim result.is_ready() and result.records == []
 
-  packer = Packer.new(frame, limit)
+  packer = Packer.new(frame, limit, max_records)
   Splitter { output, packer, expects_keys, expects_line_endings, is_resuming, announce_from }
 }
 

@@ -19,3 +19,4 @@ grep -q -- --out error
 rmdir empty
 
 "$PROGRAM" --help | grep -q -- --limit
+"$PROGRAM" --help | grep -q -- --max-records
