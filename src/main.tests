@@ -1329,3 +1329,61 @@ test "--max-records still needs --limit, and may be far more than a part could h
       == [five_items]
   })
 }
+
+fn resume_by_twos(options: Str, input: [u8]) -> CommandResult {
+  split_rows("--limit 1000 --max-records 2 --resume {options}", input)
+}
+
+fn too_many_records(path: Str) -> CommandResult {
+  mismatch("\"{path}\" is longer than --max-records allows")
+}
+
+test "an old part may have fewer than --max-records, and the count starts again after it"
+    with scenarios {
+  with_tool(() => {
+    write_file("o/part-000001.csv", "id,item\n1,pen\n")
+    result = resume_by_twos("", five_items)
+    expect result.exit_code == 0 and result.stderr.contains("resuming")
+    expect result.stdout == "o/part-000002.csv\no/part-000003.csv\n"
+    expect parts(result.stdout) == ["id,item\n2,ink\n3,nib\n", "id,item\n4,pad\n5,cap\n"]
+  })
+}
+
+test "an old part with more than --max-records is a mismatch, whatever follows in the export"
+    with scenarios {
+  with_tool(() => {
+    write_file("o/part-000001.csv", "id,item\n1,pen\n2,ink\n3,nib\n")
+    input = each(five_items, "id,item\n1,pen\n2,ink\n", "id,item\n1,pen\n2,ink\n3,\"ni")
+    expect resume_by_twos("--announce-from 1", input) == too_many_records("o/part-000001.csv")
+    expect files_in("o").size == 1
+  })
+}
+
+test "no old part is announced if a later one has more than --max-records" with scenarios {
+  with_tool(() => {
+    write_file("o/part-000001.json", "[1,2]")
+    write_file("o/part-000002.json", "[3,4,5]")
+    expect split_elements("-l 99 --max-records 2 --resume --announce-from 1", "[1,2,3,4,5,6]")
+      == too_many_records("o/part-000002.json")
+  })
+}
+
+test "an old set-aside record doesn't count toward an old part's --max-records" with scenarios {
+  with_tool(() => {
+    write_file("o/part-000001.json", "[1,2]")
+    write_file("o/set-aside/record-000002.json", `["far too large"]`)
+    result = split_elements("-l 9 --max-records 2 --resume", `[1, "far too large", 2, 3, 4]`)
+    expect result.exit_code == 1 and parts(result.stdout) == ["[3,4]"]
+  })
+}
+
+test "a part is missing if more than --max-records come before an old set-aside record"
+    with scenarios {
+  with_tool(() => {
+    write_file("o/set-aside/record-000004.json", `["far too large"]`)
+    expect split_elements("-l 9 --max-records 2 --resume", numbers_and_text)
+      == mismatch("\"o/part-000001.json\" is missing")
+    expect parts(split_elements("-l 9 --max-records 3 --resume", numbers_and_text).stdout)
+      == ["[1,2,3]", "[4,5]"]
+  })
+}

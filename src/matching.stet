@@ -53,6 +53,7 @@ fn Splitter.match_part<S: Scanner>(edit self, edit export: Export<S>) {
     invariant file.is_faithful()
     invariant file.expected == @packer.frame.opening + @packer.held().join(@packer.frame.separator)
 
+    if @packer.has_max_records() { fail Mismatch.over_max_records(file.path) }
     if not @match_next(edit export) { continue }
     if not is_first { file.compare(@packer.frame.separator) }
     file.compare(export.record)

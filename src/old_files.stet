@@ -8,6 +8,7 @@ pub type Mismatch =
   | missing(Path)
   | stray(Path)
   | over_limit(Path)
+  | over_max_records(Path)
   | differs(Path)
   | missing_or_differs(set_aside: Path, part: Path)
   | past_the_end(Path)
@@ -19,6 +20,7 @@ pub Mismatch is Shown {
       :missing(path) => "{path} is missing"
       :stray(path) => "{path} isn't a file that this run would write"
       :over_limit(path) => "{path} is larger than --limit"
+      :over_max_records(path) => "{path} is longer than --max-records allows"
       :differs(path) => "{path} doesn't match the export"
       :missing_or_differs(set_aside, part) =>
         "{set_aside} is missing, or else {part} doesn't match the export"

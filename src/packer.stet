@@ -125,7 +125,7 @@ pub fn Packer.has_room_for(self, record: [u8]) -> Bool {
 }
 
 // Whether the open part can take no more records, however small they are.
-fn Packer.has_max_records(self) -> Bool {
+pub fn Packer.has_max_records(self) -> Bool {
   @max_records is some(most) and @earlier.count + @newest.count >= most
 }
 
