@@ -1387,3 +1387,22 @@ test "a part is missing if more than --max-records come before an old set-aside 
       == ["[1,2,3]", "[4,5]"]
   })
 }
+
+test "a run does what the model does at each --max-records, with large records in and between groups"
+    with scenarios {
+  set_time_limit(120s)
+  case = awkward_case(each(model.Format.all), each(22, 30, 45, 60, 150))
+  expect_same_as_model(
+    model.Case { ..case, max_records: each(1..=5), has_key_option: each(false, true) },
+    none,
+  )
+}
+
+test "a run with --max-records does what the model does after old parts that were made without it"
+    with scenarios {
+  set_time_limit(120s)
+  case = awkward_case(each(model.Format.all), each(45, 150))
+  old_files = case.old_files(List.filled(each(0..=3), each(1..=3)), more_set_aside: each(0, 1))
+  resume = model.Resume { old_files, announce_from: 1 }
+  expect_same_as_model(model.Case { ..case, max_records: each(1..=3) }, none, resume)
+}

@@ -19,6 +19,9 @@ pub type Items = List<Item> where it.size <= 24
 // The limit, less the header or the brackets.
 pub type Room = Int where -1 <= it <= 150
 
+// Few exports would reach a larger one.
+pub type MaxRecords = Int where 1 <= it <= 5
+
 pub table Separator | text: Str | option: Str | words: Str {
   comma             | ","       | "-s ,"      | "a comma"
   semicolon         | ";"       | "-s ';'"    | "a semicolon (;)"
@@ -36,6 +39,7 @@ pub data Case {
   format: Format,
   items: Items,
   room: Room,
+  max_records: MaxRecords? = none,
   has_key_option: Bool = true,
   has_byte_order_mark: Bool = false,
   ending: Ending = :plain,
@@ -76,7 +80,8 @@ pub data Resume { old_files: Files = Map(), announce_from: Int? = none }
 pub fn Case.arguments(self) -> Text {
   key = if @has_key_option { "-k k" } else { "" }
   separator = if @format is :csv and @has_separator_option { @separator.option } else { "" }
-  "-f {@format} -l {@limit()} -o o {key} {separator}"
+  cap = if @max_records is some(n) { "--max-records {n}" } else { "" }
+  "-f {@format} -l {@limit()} {cap} -o o {key} {separator}"
 }
 
 pub fn Case.input(self) -> Text {
@@ -279,7 +284,10 @@ fn Case.file(self, records: [Record]) -> Text {
   }
 }
 
-fn Case.fits(self, records: [Record]) -> Bool { @file(records).size <= @limit() }
+fn Case.fits(self, records: [Record]) -> Bool {
+  if @max_records is some(n) and records.size > n { return false }
+  @file(records).size <= @limit()
+}
 
 fn Case.groups(self, records: [Record]) -> List<List<Record>> {
   var groups = List<List<Record>>()
