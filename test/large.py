@@ -45,24 +45,31 @@ def write_json(records):
     return json.dumps(records, ensure_ascii=False, separators=(",", ":")).encode()
 
 
-def check_rules(name, write, read, records):
-    command = [PROGRAM, "-f", name, "-l", str(LIMIT), "-k", "order", "-o", name]
+def check_rules(name, write, read, records, max_records=None):
+    out = f"capped-{name}" if max_records else name
+    command = [PROGRAM, "-f", name, "-l", str(LIMIT), "-k", "order", "-o", out]
+    if max_records:
+        command += ["--max-records", str(max_records)]
+
+    def fits(some):
+        return len(write(some)) <= LIMIT and (not max_records or len(some) <= max_records)
+
     run = subprocess.run(command, input=write(records), capture_output=True)
     assert run.returncode == 1, run.stderr
     announced = run.stdout.decode().splitlines()
-    assert announced == sorted(str(path) for path in Path(name).glob("part-*"))
+    assert announced == sorted(str(path) for path in Path(out).glob("part-*"))
 
     kept, part_of = [], {}
     for path in announced:
         data = Path(path).read_bytes()
         part = read(data)
-        assert len(data) <= LIMIT and part and data == write(part), path
+        assert part and data == write(part) and fits(part), path
         kept += part
         part_of.update((record["id"], path) for record in part)
 
     aside = {r["id"]: r for r in records if len(write([r])) > LIMIT}
     assert kept == [r for r in records if r["id"] not in aside]
-    assert {path.name: path.read_bytes() for path in Path(name, "set-aside").iterdir()} == {
+    assert {path.name: path.read_bytes() for path in Path(out, "set-aside").iterdir()} == {
         f"record-{int(number):06}.{name}": write([r]) for number, r in aside.items()
     }
 
@@ -70,7 +77,7 @@ def check_rules(name, write, read, records):
     for _, group in itertools.groupby(kept, lambda record: record["order"]):
         group = list(group)
         if len({part_of[record["id"]] for record in group}) > 1:
-            assert len(write(group)) > LIMIT, group[0]["order"]
+            assert not fits(group), group[0]["order"]
             divided += 1
     assert divided and aside, "the export should have both hard cases"
 
@@ -151,6 +158,8 @@ signal.alarm(300)  # A part that is never announced would otherwise hang this sc
 records = make_records()
 check_rules("csv", write_csv, read_csv, records)
 check_rules("json", write_json, json.loads, records)
+check_rules("csv", write_csv, read_csv, records, max_records=500)
+check_rules("json", write_json, json.loads, records, max_records=500)
 check_resuming("csv", write_csv, records)
 check_resuming("json", write_json, records)
 check_open_pipe()
