@@ -20,6 +20,22 @@ claim before Output.save_part(_, part) {
   any cli.read<Options>(_, _, _, _, _) returned options { part.bytes.size <= options.limit.bytes }
 }
 
+// No part that is saved has more than --max-records.
+claim before Output.save_part(_, part) {
+  any cli.read<Options>(_, _, _, _, _) returned options {
+    if options.max_records is some(most) { part.records.size <= most }
+  }
+}
+
+// Nor does any old part, if they may be announced.
+claim before Output.announce_old_parts(output, _) {
+  any cli.read<Options>(_, _, _, _, _) returned options {
+    if options.max_records is some(most) {
+      every part in output.parts { part.records.size <= most }
+    }
+  }
+}
+
 // No file is overwritten. These calls create only a name that is free, and a file can be added to
 // only if it was created.
 claim never uses files except [
@@ -159,6 +175,9 @@ fn split<S: Scanner>(edit records: Export<S>, take frame: Frame, options: Option
 
   // None of --limit is held back, which would divide groups and set aside records that fit.
   claim before Splitter.split(splitter, _) { splitter.limit() == options.limit.bytes }
+
+  // The same goes for --max-records, and there's no cap without it.
+  claim before Splitter.split(splitter, _) { splitter.max_records() == options.max_records }
 
   // CSV, and only CSV, is checked for a last record that was cut short.
   claim before Splitter.split(splitter, _) {

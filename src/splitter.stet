@@ -106,6 +106,8 @@ spec fn Splitter.has_followed<S: Scanner>(
 
 pub spec fn Splitter.limit(self) -> Int { @packer.limit }
 
+pub spec fn Splitter.max_records(self) -> MaxRecords? { @packer.max_records }
+
 spec fn Splitter.has_settings_of(self, other: Splitter) -> Bool {
   @packer.has_settings_of(other.packer)
     and @expects_line_endings == other.expects_line_endings
@@ -150,6 +152,15 @@ pub fn Splitter.split<S: Scanner>(edit self, edit export: Export<S>) {
   proved require (@is_resuming or @output.has_matched()) and @output.announce_error is none
   claim @has_settings_of(old self)
   claim before Output.save_part(_, part) { part.bytes.size <= old @limit() }
+  claim before Output.save_part(_, part) {
+    if old @max_records() is some(most) { part.records.size <= most }
+  }
+
+  claim before Output.announce_old_parts(output, _) {
+    if old @max_records() is some(most) {
+      every part in output.parts { part.records.size <= most }
+    }
+  }
 
   // Whatever stops a run without --resume, the records so far are saved, unless it's a part that
   // can't be.
@@ -195,6 +206,7 @@ pub fn Splitter.split<S: Scanner>(edit self, edit export: Export<S>) {
 fn Splitter.add_records<S: Scanner>(edit self, edit export: Export<S>) {
   proved require export.is_between_records() and @is_ready()
   proved require @output.has_matched() and @output.announce_error is none
+  claim Output.announce_old_parts never called
   claim @has_settings_of(old self) and @output.has_matched() and export.name() == old export.name()
   claim if succeeds { export.has_ended() }
   claim if fails InputError(_) { @output.announce_error is none }
