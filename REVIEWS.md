@@ -51,3 +51,43 @@ I made each in a scratch copy, and `stet prove` still passed. The committed code
 - `Output.save_part` counts a part without writing it, once an announcement has failed.
 - `split` announces every old part, though `--announce-from` wasn't given.
 - `Splitter.pack` saves the open part before each record that has no key, however much room is left.
+
+## 2027-01-07, a second review, at 6c62e95
+
+**No bug found.** I looked where the first review didn't, on a build and on a release:
+
+- 8,000 JSON arrays with a byte or two changed, and 8,000 CSV exports of random quotes, separators and
+  line endings. Each was accepted or refused just as Python's strict readers do, and the accepted ones
+  gave the same records.
+- 8,000 folders that were each run four times with `--resume`, while the export grew and `--limit`,
+  `--max-records` and `--key` changed. And 200 races of eight runs for one new folder.
+- A 5.2 GB export with `-l 5GB` (19 s, 9.8 GB of memory), and its resume. A resume from 999,998 old
+  parts to past part 1,000,000 (6 s). Records of megabytes of escapes, quotes, commas or digits.
+- Input from a terminal, a TCP socket that's reset, a non-blocking pipe, /proc and a file whose first
+  line was already read. Endless blank lines, whitespace and one endless record, each ended by a signal.
+- Closed and stuck standard error, a terminal that closes, stop and continue, `ulimit -f`, `ulimit -n`
+  and `umask`. Names and keys that aren't UTF-8, one output folder inside another, and an export twice.
+
+### For the owner to decide
+
+The first review's six questions are still open. These four are new, and the worst come first.
+
+7. **Should a run stop if its input file is written again in place?** README.md assumes that it isn't,
+   but a nightly `export > x.csv` does that to a run that is waiting for a slow uploader. I split
+   100,000 rows with `-l 1MB --max-records 10`, left the paths unread until the run blocked, and wrote
+   another export of the same size over the file. The parts had 40,861 rows of the first export and
+   59,139 of the second, with exit code 0 and no warning. It's noticed only if a read happens to find
+   the file shorter.
+8. **Should a second Ctrl-C drop the open part without a word?** README.md says that Ctrl-C saves it,
+   and names no exception. With standard output full, send `id,v\n1,a\n2,b\n3,c\n` to `-f csv -l 13`
+   and keep the pipe open. One Ctrl-C prints nothing for five seconds, and then saves both parts. A
+   second one during that wait ends the run with no message: `3,c` is in no part, and part 1 was never
+   announced. A second Ctrl-C while a 1 GB part was being saved lost that part too.
+9. **Should a CSV export that is only a header get a warning?** NOTES.md says that it gets none, so an
+   input of one line can pass for an empty export: exit code 0, and `0 records in 0 parts`. That
+   happened for `id,na`, which was cut short and has no line ending. With `-f csv` given by mistake, it
+   also happened for a whole array from Python's `json.dumps`, such as
+   `[{"a": 1, "b": 2}, {"a": 3, "b": 4}]`.
+10. **Should a lone CR in a row get a warning?** NOTES.md makes it data, but some readers end the row
+    there. With `--max-records 1`, `id,v\n1,a\r2,b\r3,c\n` makes one part, in which Python's reader
+    finds three rows. So a form that reads as Python does could turn down a full part.
