@@ -5,6 +5,7 @@ import server/scenarios {
   wait, write_file,
 }
 import shlex
+import sim
 import system
 import ./model
 
@@ -1405,4 +1406,81 @@ test "a run with --max-records does what the model does after old parts that wer
   old_files = case.old_files(List.filled(each(0..=3), each(1..=3)), more_set_aside: each(0, 1))
   resume = model.Resume { old_files, announce_from: 1 }
   expect_same_as_model(model.Case { ..case, max_records: each(1..=3) }, none, resume)
+}
+
+// Runs the command, and calls `interfere` just before that one of its file operations. The second
+// result is none if the run had fewer.
+fn run_with_interference<T: Owned>(
+  arguments: Str,
+  operation: Int,
+  interfere: concurrent fn() -> T,
+) -> (CommandResult, T?) {
+  sim.pause_at_file_operation(operation, 1m, () => run_command(arguments), _ => interfere())
+}
+
+// These take several reads. Each record says which export it's from.
+fn long_records(format: model.Format, letter: Str, count: Int) -> List<Text> {
+  List.filled_by(count, at => {
+    text = "\"{at}{letter.repeat(1000)}\""
+    if format is :csv { "{text}\n" } else { text }
+  })
+}
+
+fn file_of(format: model.Format, records: [Text]) -> Text {
+  if format is :csv { "k\n{records.join("")}" } else { "[{records.join(",")}]" }
+}
+
+table Rewrite | letter: Str | count: Int | keeps_time: Bool {
+  same_size   | "b"         | 20         | false
+  longer      | "a"         | 21         | false
+  shorter     | "a"         | 2          | false
+  backdated   | "b"         | 21         | true
+}
+
+test "whenever the input file changes, the parts have one export, and all of it unless the run fails"
+    with scenarios {
+  set_time_limit(120s)
+  with_tool(() => {
+    format = each(model.Format.all)
+    rewrite = each(Rewrite.all)
+    is_resuming = each(false, true)
+    operation = each(1..=90)
+    before = long_records(format, "a", 20)
+    after = long_records(format, rewrite.letter, rewrite.count)
+    time = system.FileTime.from_seconds(0)
+    write_file("export", file_of(format, before))
+    main_host().run_function(() => file_details.set_times("export", time, time))
+    resume = if is_resuming { "--resume" } else { "" }
+    (result, parts_so_far) = run_with_interference(
+      "-f {format} -l 1MB --max-records 7 -o o {resume} export",
+      operation,
+      () => {
+        write_file("export", file_of(format, after))
+        if rewrite.keeps_time {
+          main_host().run_function(() => file_details.set_times("export", time, time))
+        }
+
+        finished_files().size
+      },
+    )
+
+    if operation == 90 { expect parts_so_far is none }  // So no operation was left out.
+    saved = parts(result.stdout)
+    expect finished_files().size == saved.size
+    if result.exit_code == 0 {
+      // The end can't have been read before the last part was begun, nor a part saved before the
+      // start was read.
+      is_old = saved == before.chunks(7).map(part => file_of(format, part))
+      is_new = saved == after.chunks(7).map(part => file_of(format, part))
+      expect (is_old and parts_so_far is none | some(2 | 3)) or (is_new and parts_so_far == 0)
+    } else {
+      // A JSON array's last part doesn't wait for the file's end.
+      expect parts_so_far is some(done) and (done < 3 or format is :json)
+      expect result.exit_code == 3 and result.stderr.contains("changed")
+      counts = if is_resuming { [0, 7, 14, 20][..] } else { List.filled_by(21, count => count)[..] }
+      expect counts.any(
+        count => saved == before[..count].chunks(7).map(part => file_of(format, part))
+      )
+    }
+  })
 }
