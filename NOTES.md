@@ -25,8 +25,16 @@
     killed, the finished parts and set-aside files are those of one unbroken run.
 13. If the old files don't match my export, nothing is saved or announced.
 14. With `--max-records N`, no part that's saved or announced has more than N records.
+15. If my input file's size or modification time changes before its end is read, the run fails, and
+    nothing read after that is saved.
 
 ## Other rules
+The input file
+- Its end is read once the run asks for more and finds none. That's before a CSV export's last part
+  is saved, and after a JSON array's is announced. Until then a change stops the run, even if all the
+  bytes were already in memory.
+- A file on standard input is checked even if a script has read its first lines.
+
 Parts
 - Records fit in a part if they're within both `--limit` and any `--max-records`.
 - `--max-records` is read as a 64-bit integer, so a number above 2^63 - 1 is refused.

@@ -5,6 +5,7 @@ import system
 import tasks
 import ./rules { Found, Record }
 import ./scanning { Problem, Scanner }
+import ./source { Source }
 
 pub const byte_order_mark: [u8; 3] = [0xef, 0xbb, 0xbf]
 
@@ -13,6 +14,7 @@ pub type InputError = unreadable(io.Error) | damaged(problem: Problem, offset: I
 pub InputError is Shown {
   fn text(self) -> LogLine {
     match self {
+      :unreadable(e) if e.reason is :changed => "{e.path} changed before its end was read"
       :unreadable(e) => "can't read {e}"
       :interrupted => "interrupted by a signal"
       :damaged(problem, offset) => "at byte {offset}: {system.unquoted_line(problem.message)}"
@@ -33,6 +35,7 @@ pub type Export<S: Scanner> {
   pub readonly is_mid_record: Bool = false,
   earlier_pieces: ProofOnly<List<u8>> = proof_only([]),
   input: io.Reader,
+  source: Source,
   has_more_records: Bool = true,
   has_more_input: Bool = true,
 }
@@ -101,15 +104,16 @@ pub fn open<S: Scanner>(path: Path?, take scanner: S) -> Export<S> {
     }
   }
 
-  var input = io.reader_or_stdin(path) catch e { fail read_error(e) }
-  _ = input.fill(byte_order_mark.size) catch e { fail read_error(e) }
+  source = Source.open(path) catch e { fail read_error(e) }
+  var input = source.reader()
+  _ = source.fill(edit input, byte_order_mark.size) catch e { fail read_error(e) }
 
   // A cut after an LF byte would fall in the middle of a UTF-16 character.
   if input.buffered() is [0xff, 0xfe, ..] | [0xfe, 0xff, ..] { fail InputError.damaged(:utf16, 0) }
 
   has_byte_order_mark = input.buffered().starts_with(byte_order_mark)
   if has_byte_order_mark { input.skip(byte_order_mark.size) }
-  Export { scanner, has_byte_order_mark, input }
+  Export { scanner, has_byte_order_mark, input, source }
 }
 
 // Reads the next record. It stops early if that's larger than `max_size`, so that memory stays
@@ -222,7 +226,7 @@ fn Export.read_piece(edit self) -> Bool {
     }
   }
 
-  size = @input.fill(1) catch e { fail read_error(e) }
+  size = @source.fill(edit @input, 1) catch e { fail read_error(e) }
 
   // Ctrl-C stops the exporter too, so the end of the input may then be in the middle of a row.
   if size == 0 and tasks.is_canceled() { fail InputError.interrupted }

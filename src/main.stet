@@ -13,6 +13,7 @@ import ./old_files { Mismatch }
 import ./options { Options }
 import ./output { BadFolder, LostPart, Output }
 import ./scanning { Scanner }
+import ./source
 import ./splitter { Splitter }
 
 // No part that is saved is larger than --limit.
@@ -70,6 +71,9 @@ claim never uses Output.count_old_set_aside except [Splitter.match_set_aside]
 // Nothing else takes records from the export.
 claim never uses Export.next except [read_header, Splitter.split]
 claim never uses Stdin except [export.open, Export.read_piece]
+
+// No read of the export goes without a check that its file hasn't changed.
+claim never uses io.Reader.fill except [source.Source.fill]
 
 // How long the open part may take to be saved and announced after a signal.
 const grace_period = 30s
