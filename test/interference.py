@@ -2,6 +2,7 @@
 """Changes the files that $PROGRAM is using, in the middle of its run."""
 import contextlib
 import os
+import shutil
 import signal
 import subprocess
 import time
@@ -104,7 +105,46 @@ def check_input_file(given_as):
         assert code == 0 and HEADER + rows == OLD, (change, given_as, messages)
 
 
+def start_on_pipe(command):
+    """Returns once the run has announced its first part, and holds a record for its second."""
+    pipes = {"stdin": subprocess.PIPE, "stdout": subprocess.PIPE, "stderr": subprocess.PIPE}
+    run = subprocess.Popen(command, bufsize=0, **pipes)
+    run.stdin.write(b"a,b\n1,2\n3,4\n")
+    assert run.stdout.readline().endswith(b"/part-000001.csv\n")
+    return run
+
+
+def read_folder(folder):
+    return {path.name: path.read_bytes() for path in folder.iterdir()}
+
+
+def check_replaced_folder(take_away, options):
+    out = Path(f"{take_away.__name__}{''.join(options)}")
+    command = [PROGRAM, "-f", "csv", "-l", "8", "-o", out, *options]
+    with start_on_pipe(command) as first:
+        take_away(out)
+        subprocess.run(command, input=b"x,y\n8,9\n", capture_output=True, check=True)
+        announced, messages = first.communicate(b"5,6\n")
+
+    assert first.returncode == 4 and b"--out" in messages and not announced, messages
+    assert read_folder(out) == {"part-000001.csv": b"x,y\n8,9\n"}
+
+
+def check_uploaded_parts_are_removed():
+    out = Path("uploaded")
+    with start_on_pipe([PROGRAM, "-f", "csv", "-l", "8", "-o", out]) as run:
+        (out / "part-000001.csv").unlink()
+        _, messages = run.communicate(b"5,6\n")
+
+    assert run.returncode == 0, messages
+    assert read_folder(out) == {"part-000002.csv": b"a,b\n3,4\n", "part-000003.csv": b"a,b\n5,6\n"}
+
+
 signal.alarm(300)  # A run that never makes its first part would otherwise hang this script.
 check_input_file("operand")
 check_input_file("stdin")
 check_input_file("rest-of-stdin")
+for take_away in shutil.rmtree, rename:
+    for options in [], ["--resume"]:
+        check_replaced_folder(take_away, options)
+check_uploaded_parts_are_removed()
