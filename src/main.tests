@@ -1,5 +1,6 @@
 // These tests run the real main on a simulated machine.
 import file_details
+import io
 import server/scenarios {
   CommandResult, becomes_true, check_concurrent, main_host, read_file, run_command, start_command,
   wait, write_file,
@@ -1482,5 +1483,78 @@ test "whenever the input file changes, the parts have one export, and all of it 
         count => saved == before[..count].chunks(7).map(part => file_of(format, part))
       )
     }
+  })
+}
+
+// These link to files in the same folder. A link can't lead out of it.
+test "--out may be a link, and so may its set-aside/ and its old parts" with scenarios {
+  with_tool(() => {
+    write_file("real/uploaded/first", "[1,2]")
+    main_host().run_function(() => {
+      io.make_folders("real/large")
+      file_details.make_symlink("real", "o")
+      file_details.make_symlink("large", "real/set-aside")
+      file_details.make_symlink("uploaded/first", "real/part-000001.json")
+    })
+
+    expect resume_numbers(numbers_and_text).exit_code == 1
+    expect read_file("real/part-000003.json") == "[5]"
+    expect read_file("real/large/record-000004.json") == `["far too large"]`
+  })
+}
+
+fn has_lock(folder: Path) -> Bool {
+  main_host().run_function(() => {
+    file = io.open(folder)
+    file.lock(wait: 0s, shared: true) catch io.Error { reason: :busy, .. } { return true }
+    file.unlock()
+    false
+  })
+}
+
+type Replacement = nothing | empty_folder | copy_of_folder | other_export
+
+fn replace_folder(is_removed: Bool, replacement: Replacement) {
+  var files = finished_files()
+  if replacement is :other_export {
+    files = Map.of_pairs([("o/part-000001.csv", copy "x\n9\n".bytes)])
+  }
+
+  main_host().run_function(() => {
+    if is_removed { io.remove_tree("o") } else { io.rename("o", "moved") }
+    if replacement is not :nothing { io.make_folders("o") }
+  })
+
+  if replacement is :copy_of_folder | :other_export {
+    for path, bytes in files { write_file(path, bytes) }
+  }
+}
+
+test "whenever its folder is replaced, a run stops, and leaves the new one alone" with scenarios {
+  set_time_limit(120s)
+  with_tool(() => {
+    is_removed = each(false, true)
+    replacement = each(Replacement.all)
+    options = each("", "--resume --announce-from 1")
+    operation = each(1..=120)
+    write_file("export", "k\n1\n2\ntoo large\n3\n")
+    write_file(if options == "" { "o/mine" } else { "o/part-000001.csv" }, "k\n1\n")
+    (result, seen) = run_with_interference("-f csv -l 4 -o o {options} export", operation, () => {
+      // Until the run has its lock, no folder is its own.
+      is_locked = has_lock("o")
+      if is_locked { replace_folder(is_removed, replacement) }
+      (is_locked, files_in("o"))
+    })
+
+    if operation == 120 { expect seen is none }  // So no operation was left out.
+    some((true, new_files)) = seen else {
+      expect result.exit_code == 1
+      return
+    }
+
+    expect files_in("o") == new_files
+    expect main_host().edit_disk(disk => disk.is_folder("o")) == (replacement is not :nothing)
+    expect result.exit_code == 4 and result.stderr.contains("--out")
+    expect not files_in("moved").keys().any(path => path.contains("/."))
   })
 }
