@@ -30,7 +30,7 @@ pub fn Source.reader(self) -> io.Reader {
 // Like `input.fill`, but fails with `changed` unless all that it has read is from before any
 // change. That goes for the end of the file too.
 pub inline fn Source.fill(self, edit input: io.Reader, wanted: Int) -> Int {
-  if input.buffered().size >= wanted { return input.buffered().size }
+  has_to_read = input.buffered().size < wanted
 
   // The reader fails by itself if the file has become shorter, but doesn't say why.
   size = input.fill(wanted) catch e {
@@ -38,7 +38,7 @@ pub inline fn Source.fill(self, edit input: io.Reader, wanted: Int) -> Int {
     fail e
   }
 
-  @check(input.name)
+  if has_to_read { @check(input.name) }
   size
 }
 
