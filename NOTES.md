@@ -27,6 +27,7 @@
 14. With `--max-records N`, no part that's saved or announced has more than N records.
 15. If my input file's size or modification time changes before its end is read, the run fails, and
     nothing read after that is saved.
+16. A run never carries on in a folder that has replaced its own.
 
 ## Other rules
 The input file
@@ -61,6 +62,10 @@ Parts
   record is read. If a full or failing disk is the cause, the exit code is 4.
 - A folder has an earlier run's output if its set-aside/ isn't empty, or if a name in it is `part-`
   and six or more digits, with any extension.
+- A run checks that `--out` still leads to its own folder before it saves or announces a file, after
+  matching old files, and at its end. So one that is waiting for input doesn't stop until then.
+- A folder that has gone is reported in place of any mismatch or failed write. The open part isn't
+  saved, even in a folder that was only renamed.
 - A file that takes the name of a part or a set-aside record during the run is kept, and the run
   stops with exit code 4.
 - If a record can't be set aside, the ones before it still get their part, unless `--resume` is

@@ -1,20 +1,23 @@
 // A file that is written a piece at a time under a hidden name, and gets its real name only once
 // it's whole. `io.save_with` does that too, but it replaces whatever has the name.
 import io
+import system { FileId }
+import unix { FileControl }
 
-// A draft that is dropped is removed.
+// A draft that is dropped is removed, so its folder has to stay open until then.
 pub unique type Draft {
-  path: Path,
+  folder_id: FileId,  // A cleanup can't hold the folder itself.
+  name: Text,
   file: io.File,
   pub readonly contents: ProofOnly<List<u8>> = proof_only([]),
-} cleanup discard(path)
+} cleanup discard(folder_id, name)
 
 // The name is random, so that a draft which a killed run left behind isn't in the way.
-pub fn Draft.create(folder: Path) -> Draft {
+pub fn Draft.create(folder: io.Folder) -> Draft {
   claim if succeeds { result.contents == [] }
 
-  path: Path = "{folder}/.safesplit-{Random.below(1 << 48).hex(12)}.partial"
-  Draft { file: io.create_new(path, replacing: none), path }
+  name = ".safesplit-{Random.below(1 << 48).hex(12)}.partial"
+  Draft { folder_id: folder.handle.id(), file: folder.create_new(name, replacing: none), name }
 }
 
 pub fn Draft.add(edit self, piece: [u8]) {
@@ -27,14 +30,14 @@ pub fn Draft.add(edit self, piece: [u8]) {
   @contents = proof_only(@contents + piece)
 }
 
-// Fails if anything has that name.
-pub fn Draft.save_new(take self, path: Path) {
-  claim if succeeds { io.rename_new(@path, path, durable: true) returned _ }
+// Moves it from the folder that it was created in. Fails if anything in `to` has that name.
+pub fn Draft.save_new(take self, from: io.Folder, to: io.Folder, name: Str) {
+  claim if succeeds {
+    io.Folder.rename_new(_, @name, name, durable: true) returned _
+  }
 
-  io.rename_new(@path, path)
+  from.rename_new(@name, name, into: to)
   @cancel_cleanup()
 }
 
-fn discard(path: Path) {
-  io.remove(path, durable: false) catch _ {}
-}
+fn discard(folder_id: FileId, name: Str) { _ = FileControl.remove_in(folder_id, name) }

@@ -7,12 +7,18 @@ const number_width = 6
 
 pub data Layout { folder: Path, extension: Text }
 
-pub fn Layout.part_path(self, number: Int) -> Path { "{@folder}/{@file_name(part_prefix, number)}" }
+pub fn Layout.path_of(self, name: Str) -> Path { "{@folder}/{name}" }
+
+pub fn Layout.part_name(self, number: Int) -> Text { @file_name(part_prefix, number) }
+
+pub fn Layout.part_path(self, number: Int) -> Path { @path_of(@part_name(number)) }
+
+pub fn Layout.record_name(self, number: Int) -> Text { @file_name(set_aside_prefix, number) }
 
 pub fn Layout.set_aside_folder(self) -> Path { "{@folder}/{set_aside_name}" }
 
 pub fn Layout.set_aside_path(self, record_number: Int) -> Path {
-  "{@set_aside_folder()}/{@file_name(set_aside_prefix, record_number)}"
+  "{@set_aside_folder()}/{@record_name(record_number)}"
 }
 
 fn Layout.file_name(self, prefix: Str, number: Int) -> Text {

@@ -3,6 +3,7 @@ import cli
 import io
 import sockets
 import system
+import unix { FileControl }
 import ./csv_scanner { CsvScanner, OtherSeparator }
 import ./draft
 import ./export { Export, InputError }
@@ -11,6 +12,7 @@ import ./json_scanner { JsonScanner }
 import ./layout { Layout }
 import ./old_files { Mismatch }
 import ./options { Options }
+import ./out_folder
 import ./output { BadFolder, LostPart, Output }
 import ./scanning { Scanner }
 import ./source
@@ -41,23 +43,30 @@ claim before Output.announce_old_parts(output, _) {
 // only if it was created.
 claim never uses files except [
   files.read,
-  io.make_folders,
-  io.lock,
   io.sync,
-  io.save_new,
-  io.create_new,
-  io.rename_new,
+  io.Folder.open_or_create,
+  io.Folder.open_to_edit,
+  io.Folder.lock,
+  io.Folder.make_folders,
+  io.Folder.save_new,
+  io.Folder.create_new,
+  io.Folder.rename_new,
   io.File.add,
-  io.remove,
+  FileControl.remove_in,
 ]
 
+// None of those saves a file by its path, which could lead to a folder that has replaced the run's
+// own. A folder is opened for writing only here.
+claim never uses io.Folder.open_or_create except [out_folder.OutFolder.open]
+claim never uses io.Folder.open_to_edit except [io.Folder.open_or_create, Output.open_set_aside]
+
 // Nothing is removed, except by the cleanup of a draft.
-claim never uses io.remove except [draft.discard]
+claim never uses FileControl.remove_in except [draft.discard]
 
 // Parts and set-aside records are saved and announced in no other way than the splitter's.
-claim never uses io.save_new except [Output.save_part]
+claim never uses io.Folder.save_new except [Output.save_part]
 claim never uses io.File.add except [draft.Draft.add]
-claim never uses io.rename_new except [Output.set_aside]
+claim never uses io.Folder.rename_new except [Output.set_aside]
 claim never uses Stdout except [output.announce, cli.read, cli.report]
 claim never uses output.announce except [Output.save_part, Output.announce_old_parts]
 claim never uses Output.announce_old_parts except [Splitter.split]
@@ -95,7 +104,12 @@ fn report(exit: Exit, message: LogLine) -> Exit {
 }
 
 fn report_failed_write(cause: io.Error) -> Exit {
+  if cause.reason is :changed { return report_lost_folder() }
   report(:bad_output, "can't write {cause}, so the output is incomplete")
+}
+
+fn report_lost_folder() -> Exit {
+  report(:bad_output, "the --out folder was removed, renamed or replaced during the run")
 }
 
 fn report_mismatch(mismatch: Mismatch) -> Exit { report(:refused, "can't resume: {mismatch}") }
@@ -212,8 +226,9 @@ fn split<S: Scanner>(edit records: Export<S>, take frame: Frame, options: Option
   )
   splitter.split(edit records) catch e {
     exit = match e {
-      Mismatch(mismatch) => return report_mismatch(mismatch)
       InputError(cause) => report(:bad_input, "{cause}")
+      _ if splitter.output.folder.has_gone() => report_lost_folder()
+      Mismatch(mismatch) => return report_mismatch(mismatch)
       LostPart(lost) => report_failed_write(lost.cause)
       io.Error(cause) => report_failed_write(cause)
     }

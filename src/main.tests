@@ -1542,17 +1542,18 @@ test "whenever its folder is replaced, a run stops, and leaves the new one alone
     (result, seen) = run_with_interference("-f csv -l 4 -o o {options} export", operation, () => {
       // Until the run has its lock, no folder is its own.
       is_locked = has_lock("o")
+      own_files = files_in("o")
       if is_locked { replace_folder(is_removed, replacement) }
-      (is_locked, files_in("o"))
+      (is_locked, own_files, files_in("o"))
     })
 
     if operation == 120 { expect seen is none }  // So no operation was left out.
-    some((true, new_files)) = seen else {
+    some((true, own_files, new_files)) = seen else {
       expect result.exit_code == 1
       return
     }
 
-    expect files_in("o") == new_files
+    expect files_in("o") == new_files and result.stdout.lines().all(path => own_files.has(path))
     expect main_host().edit_disk(disk => disk.is_folder("o")) == (replacement is not :nothing)
     expect result.exit_code == 4 and result.stderr.contains("--out")
     expect not files_in("moved").keys().any(path => path.contains("/."))

@@ -6,6 +6,7 @@ import tasks
 import ./draft { Draft }
 import ./layout { Layout, is_part_name, set_aside_name }
 import ./old_files { OldFile, OldFiles }
+import ./out_folder { OutFolder }
 import ./packer { Part }
 
 // How long a path may wait for its reader after a signal.
@@ -18,7 +19,7 @@ pub spec data AsideFile { number: Int, bytes: List<u8> }
 // and `aside_files` exist only for the claims, and list the same files.
 pub type Output {
   pub readonly layout: Layout,
-  _lock: io.Lock,
+  pub readonly folder: OutFolder,
   pub readonly old_files: OldFiles,
   pub readonly part_count: Size = 0,
   records_in_parts: Size = 0,
@@ -48,22 +49,30 @@ pub fn Output.open(take layout: Layout, is_resuming: Bool) -> Output {
   claim if succeeds { result.parts == [] and result.aside_files == [] }
   claim if succeeds { is_resuming or result.has_matched() }
 
-  (lock, old_files) = reserve(layout, is_resuming) catch io.Error(e) {
-    // A disk that is full or failing says nothing about the choice of folder.
-    if e.reason is :full | :other | :canceled { fail e }
+  (folder, old_files) = reserve(layout, is_resuming) catch io.Error(e) {
+    // A disk that is full or failing, or a folder that has gone, says nothing about the choice.
+    if e.reason is :full | :other | :canceled | :changed { fail e }
     fail BadFolder.unusable(e)
   }
 
-  Output { layout, _lock: lock, old_files }
+  Output { layout, folder, old_files }
 }
 
 // The parts of two runs in one folder would pass for a single export.
-fn reserve(layout: Layout, is_resuming: Bool) -> (io.Lock, OldFiles) {
-  io.make_folders(layout.folder)
-  lock = io.lock("{layout.folder}/", wait: 0s) catch io.Error { reason: :busy, .. } {
+fn reserve(layout: Layout, is_resuming: Bool) -> (OutFolder, OldFiles) {
+  folder = OutFolder.open(layout.folder) catch io.Error { reason: :busy, .. } {
     fail BadFolder.in_use
   }
 
+  old_files = inspect(folder, layout, is_resuming) catch e {
+    folder.check()
+    fail e
+  }
+
+  (folder, old_files)
+}
+
+fn inspect(folder: OutFolder, layout: Layout, is_resuming: Bool) -> OldFiles {
   if not is_resuming and has_output(layout) { fail BadFolder.has_old_output }
   old_files = if is_resuming { OldFiles.find(layout) } else { OldFiles {} }
 
@@ -74,9 +83,9 @@ fn reserve(layout: Layout, is_resuming: Bool) -> (io.Lock, OldFiles) {
   }
 
   // Finds out that the folder is read-only before a part's worth of the pipe has been used up.
-  trial = Draft.create(layout.folder)
+  trial = Draft.create(folder.checked())
   _ = take trial
-  (lock, old_files)
+  old_files
 }
 
 // A run that fails to save its first large record can leave set-aside/ empty.
@@ -142,24 +151,30 @@ fn Output.count_set_aside(edit self, record_number: Int, bytes: ProofOnly<List<u
 // left to `check_announcements`.
 pub fn Output.save_part(edit self, part: Part) {
   proved require @has_matched()
-  claim before announce(announced) { io.save_new(announced, part.bytes, _) returned _ }
-  claim io.save_new.calls.size <= 1 and announce.calls.size <= 1
+  claim before announce(announced) {
+    any io.Folder.save_new(_, name, bytes, _, durable) returned _ {
+      durable and bytes == part.bytes and identical(announced, (old @layout).path_of(name))
+    }
+  }
+
+  claim io.Folder.save_new.calls.size <= 1 and announce.calls.size <= 1
   claim if succeeds { @parts == old @parts + [part] }
+  claim if fails { io.Folder.save_new failed _ or OutFolder.check failed _ }
   claim if succeeds and @announce_error is none {
     announce returned _ and old @announce_error is none
   }
 
   claim @aside_files == old @aside_files and @has_matched()
 
-  path = @next_part_path()
+  name = @layout.part_name(@part_count + 1)
 
   // A signal mustn't stop this, since the part's records can't be read again.
-  tasks.uncanceled(forever, () => io.save_new(path, part.bytes)) catch cause {
+  tasks.uncanceled(forever, () => @folder.checked().save_new(name, part.bytes)) catch cause {
     fail LostPart { cause }
   }
 
   @count_part(part)
-  @announce_or_log(path)
+  @announce_or_log(@layout.path_of(name))
 }
 
 pub fn Output.announce_old_parts(edit self, from: Int) {
@@ -173,7 +188,12 @@ pub fn Output.announce_old_parts(edit self, from: Int) {
 
 fn Output.announce_or_log(edit self, path: Path) {
   if @announce_error is none {
-    announce(path) catch e { @announce_error = e }
+    {
+      @folder.check()
+      announce(path)
+    } catch e {
+      @announce_error = e
+    }
   }
 
   if @announce_error is not none { Log.line("safesplit: {path} was saved, but not announced") }
@@ -200,23 +220,34 @@ pub fn Output.check_announcements(self) {
 }
 
 // Starts the file of a record that is set aside.
-pub fn Output.start_draft(self) -> Draft { Draft.create(@layout.folder) }
+pub fn Output.start_draft(self) -> Draft { Draft.create(@folder.checked()) }
 
 pub fn Output.set_aside(edit self, record_number: Int, take draft: Draft) {
   spec file = AsideFile { number: record_number, bytes: (old draft).contents }
   proved require @has_matched()
   claim if succeeds {
     @aside_files == old @aside_files + [file]
-      and any Draft.save_new(saved, _) returned _ { saved.contents == file.bytes }
+      and any Draft.save_new(saved, _, _, _) returned _ { saved.contents == file.bytes }
   }
 
-  claim io.rename_new.calls.size <= 1
+  claim io.Folder.rename_new.calls.size <= 1
   claim if fails { @aside_files == old @aside_files }
   claim @parts == old @parts and @has_matched()
 
   path = @layout.set_aside_path(record_number)
-  if @set_aside_count == 0 { io.make_folders(@layout.set_aside_folder()) }
-  draft.save_new(path)
+  to = @open_set_aside()
+  draft.save_new(@folder.checked(), to, @layout.record_name(record_number))
   @count_set_aside(record_number, proof_only(file.bytes))
   Log.line("safesplit: record {record_number} is too large for any part, so it's in {path}")
+}
+
+// The user may have made set-aside/ a link, and only a path can follow one.
+fn Output.open_set_aside(self) -> io.Folder {
+  folder = @folder.checked()
+  {
+    if @set_aside_count == 0 { folder.make_folders(set_aside_name) }
+    folder.subfolder(set_aside_name)
+  } catch io.Error { reason: :link, .. } {
+    io.Folder.open_to_edit(@layout.set_aside_folder())
+  }
 }

@@ -164,7 +164,7 @@ pub fn Splitter.split<S: Scanner>(edit self, edit export: Export<S>) {
 
   // Whatever stops a run without --resume, the records so far are saved, unless it's a part that
   // can't be.
-  claim @has_saved_all() or (fails and (@is_resuming or io.save_new failed _))
+  claim @has_saved_all() or (fails and (@is_resuming or Output.save_part failed _))
 
   // With --resume, the open part is saved only once the export has no more records.
   claim not @is_resuming or Splitter.add_records returned _ or Splitter.save_last_part never called
@@ -201,6 +201,7 @@ pub fn Splitter.split<S: Scanner>(edit self, edit export: Export<S>) {
   // A JSON array's last part is finished at its bracket, even if the pipe stays open.
   @save_last_part()
   export.read_to_end()
+  @output.folder.check()
 }
 
 fn Splitter.add_records<S: Scanner>(edit self, edit export: Export<S>) {
@@ -211,7 +212,7 @@ fn Splitter.add_records<S: Scanner>(edit self, edit export: Export<S>) {
   claim if succeeds { export.has_ended() }
   claim if fails InputError(_) { @output.announce_error is none }
   claim @has_checked_endings_since(old self)
-  claim if fails LostPart(_) { io.save_new failed _ } else { @accounts_for(@records) }
+  claim if fails LostPart(_) { Output.save_part failed _ } else { @accounts_for(@records) }
   claim every contents: List<u8> {
     if io.holds(export.name(), contents) {
       spec found = (old self).with_rest((old export).remaining(contents))
@@ -344,7 +345,7 @@ fn Splitter.set_aside<S: Scanner>(edit self, edit export: Export<S>) {
 fn Splitter.save_last_part(edit self) {
   proved require @accounts_for(@records) and @output.has_matched()
   claim @has_settings_of(old self) and @records == old @records
-  claim @has_saved_all() or (fails and io.save_new failed _)
+  claim @has_saved_all() or (fails and Output.save_part failed _)
 
   @old_group.warn_if_continued()
   if @packer.finish() is some(part) { @output.save_part(part) }
