@@ -256,6 +256,35 @@ test "other damage exits with 3, even beside another separator" with scenarios {
   })
 }
 
+fn sep_line_refusal() -> CommandResult {
+  failure(2, "the export begins with a sep= line, so remove that line")
+}
+
+test "Excel's sep= line is refused, ahead of the separator and --key" with scenarios {
+  with_tool(() => {
+    (options, input) = each(
+      ("--limit 30", "sep=,\nid,v\n1,aaaaaaaaaaaaaaaaa\n2,bbbbbbbbbbbbbbbbbbb\n"),
+      ("--limit 100 --separator ';'", "\u{feff}\"SEP=;\"\r\nid;v\r\n1;a\r\n"),
+      ("--limit 100 --key id", "sep=;\nid;v\n1;a\n"),
+    )
+
+    expect split_rows(options, input) == sep_line_refusal()
+    expect not main_host().edit_disk(disk => disk.is_folder("o"))
+  })
+}
+
+test "a header with more or less than a sep= line is split, and so is a row that is one"
+    with scenarios {
+  with_tool(() => {
+    expect parts(split_rows("--limit 13", "sep=,v\n1,a\nsep=,\n").stdout)
+      == ["sep=,v\n1,a\n", "sep=,v\nsep=,\n"]
+
+    header = each("sep=", "\"sep=\"", "sep=,,", "sep=é", " sep=,", "sep:,", "\"sep=\",", "sep=\"\"")
+    input = "{header}{each("\n", "\r\n")}1\n"
+    expect parts(run_command("-f csv -l 99 -o p", input).stdout) == [input]
+  })
+}
+
 test "--key can name a column in an encoding other than UTF-8" with scenarios {
   with_tool(() => {
     name = concat(["n", [0xb0]])  // It's n° in Latin-1.
