@@ -273,6 +273,69 @@ test "Excel's sep= line is refused, ahead of the separator and --key" with scena
   })
 }
 
+data SepLine {
+  capitals: [Bool; 3],
+  character: Ascii,
+  is_quoted: Bool,
+  has_byte_order_mark: Bool,
+  follows_blank_line: Bool,
+  ending: LineEnding,
+}
+
+table LineEnding | text: Str {
+  lf             | "\n"
+  cr_lf          | "\r\n"
+  end_of_input   | ""
+}
+
+// Returns an export that has this line for its header.
+fn SepLine.export(self) -> List<u8> {
+  word = List.filled_by(3, at => if @capitals[at] { "SEP"[at] } else { "sep"[at] })
+  bare = concat([word, "=", [@character]])
+  needs_quotes = @is_quoted or @character is '\r' | '\n'
+  concat([
+    if @has_byte_order_mark { "\u{feff}" } else { "" },
+    if @follows_blank_line { "\r\n" } else { "" },
+    if needs_quotes { concat(["\"", bare.replace("\"", "\"\""), "\""]) } else { bare },
+    @ending.text,
+    if @ending is :end_of_input { "" } else { "id,v\n1,a\n" },
+  ])
+}
+
+type SmallLimit = Int where 1 <= it <= 30
+
+test "no export with a sep= line for its header is split, whatever the options" (
+  line: SepLine,
+  separator: model.Separator?,
+  limit: SmallLimit,
+  has_key: Bool,
+  piece_size: PieceSize,
+) with scenarios {
+  set_time_limit(120s)
+  with_tool(() => {
+    options = "-l {limit} {separator?.option else ""} {if has_key { "-k id" } else { "" }}"
+    expect run_in_pieces("-f csv -o o {options}", line.export(), piece_size) == sep_line_refusal()
+    expect not main_host().edit_disk(disk => disk.is_folder("o"))
+  })
+}
+
+test "a sep= line is refused with every ASCII character, even under the smallest limit"
+    with scenarios {
+  set_time_limit(120s)
+  with_tool(() => {
+    line = SepLine {
+      capitals: [true, false, false],
+      character: Ascii(each(0..128)),
+      is_quoted: each(false, true),
+      has_byte_order_mark: true,
+      follows_blank_line: false,
+      ending: :cr_lf,
+    }
+
+    expect run_in_pieces("-f csv -o o -l {each(1, 99)}", line.export(), 1) == sep_line_refusal()
+  })
+}
+
 test "a header with more or less than a sep= line is split, and so is a row that is one"
     with scenarios {
   with_tool(() => {
