@@ -4,6 +4,8 @@
 - Should `--max-records` cut a group in order to fill a part? The ticket doesn't mention `--key`, so
   rule 4 stands: a part ends short of N records if the next group would take it past N. A group of
   more than N records wouldn't fit in an empty part, so it's divided, and rule 14 holds too.
+- Is `sep=";"` a `sep=` line? I took the ticket's "bare or in quotes" to be about the whole line, as
+  in its case `"SEP=;"`. So a line with quotes around just the character is an ordinary header.
 
 ## Rules that must always hold
 1. No part is larger than my limit, counting its header and closing text.
@@ -28,6 +30,7 @@
 15. If my input file's size or modification time changes before its end is read, the run fails, and
     nothing read after that is saved.
 16. A run never carries on in a folder that has replaced its own.
+17. No export with a `sep=` line for its header is ever split.
 
 ## Other rules
 The input file
@@ -108,6 +111,7 @@ CSV
   only for a NUL or a lone CR.
 - A header that is too large for the limit isn't read to its end, so it may be refused for its size
   before another separator or damage is seen.
+- A `sep=` line is refused as such however small the limit is, and even after blank lines.
 - A lone CR outside quotes is data in a row, and damage in the header.
 - Blank lines aren't records, and are dropped, unless they follow a header with just one column.
 - Rows may have more or fewer cells than the header.

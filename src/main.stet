@@ -15,6 +15,7 @@ import ./options { Options }
 import ./out_folder
 import ./output { BadFolder, LostPart, Output }
 import ./scanning { Scanner }
+import ./sep_line { is_sep_line }
 import ./source
 import ./splitter { Splitter }
 
@@ -155,15 +156,23 @@ fn read_header(edit rows: Export<CsvScanner>, limit: Size) -> List<u8> {
   claim if succeeds { rows.is_between_records() and result.size < limit }
 
   mark = if rows.has_byte_order_mark { export.byte_order_mark[..] } else { [] }
-  next = rows.next(limit - mark.size - 1)
+  max_size = limit - mark.size - 1
+  next = rows.next(max(max_size, sep_line.max_size))
+  if is_sep_line(rows.record) {
+    fail Refusal { message: "the export begins with a sep= line, so remove that line" }
+  }
 
   // In UTF-16, half of a character can look like a separator.
   has_nul = rows.record.has(0)
   if not has_nul and rows.scanner.other_separator is some(other) { fail ask_for_separator(other) }
   match next {
-    :fits if has_nul => fail InputError.damaged(:nul_in_header, 0)
-    :fits => concat([mark, rows.record])
-    :too_large => fail Refusal { message: "the header leaves no room for a row under --limit" }
+    :fits if rows.record.size <= max_size => {
+      if has_nul { fail InputError.damaged(:nul_in_header, 0) }
+      concat([mark, rows.record])
+    }
+    :fits | :too_large => fail Refusal {
+      message: "the header leaves no room for a row under --limit",
+    }
     :end => fail InputError.damaged(:no_header, 0)
   }
 }
