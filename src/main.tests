@@ -459,10 +459,13 @@ test "a blank line that is cut short isn't a record, and gets no warning" with s
   })
 }
 
-test "a header with no rows makes no parts" with scenarios {
+test "a header with no rows makes no parts, and gets a warning" with scenarios {
   with_tool(() => {
-    expect split_rows("-l 9", each("a,b\n", "a,b"))
-      == failure(0, "0 records in 0 parts, 0 set aside")
+    array = `[{"a": 1, "b": 2}, {"a": 3, "b": 4}]`
+    input = each("a,b\n", "a,b", "id,na", "a,b\n\n", array, "{array}\n")
+    expect split_rows("--limit 99 {each("", "--resume")}", input) == CommandResult {
+      stderr: "{model.header_only_warning}\nsafesplit: 0 records in 0 parts, 0 set aside\n",
+    }
   })
 }
 

@@ -67,6 +67,9 @@ pub fn cut_short_warning(record_number: Int) -> Text {
   "safesplit: record {record_number} has no line ending, so the export may have been cut short"
 }
 
+pub const header_only_warning =
+  "safesplit: the export has only a header, so it may have been cut short or not be CSV"
+
 data Record { text: Text, key: Key, number: Int }
 
 pub type Files = Map<Text, List<u8>>
