@@ -165,6 +165,10 @@ pub fn Case.expected(self, resume: Resume? = none) -> Expected {
   aside = records.count(record => not @fits([record]))
   expected.summary = summary(parts, aside)
   expected.exit_code = if @ending is :unclosed_quote | :stray_text { 3 } else { min(aside, 1) }
+  if @format is :csv and records.is_empty() and expected.exit_code == 0 {
+    expected.cut_short_warnings.push(header_only_warning)
+  }
+
   expected
 }
 
