@@ -102,7 +102,8 @@ Resuming
 CSV
 - Rows end in LF or CR LF, and keep their endings. The last row may have none.
 - The warning for a last record with no line feed gives its position, and comes once it has been
-  read, even if the run then fails. A header alone or a partly read row that is left out gets none.
+  read, even if the run then fails. A partly read row that is left out gets none, and a header alone
+  gets only its own warning.
 - A quote is special only at the start of a cell, so `5" pipe` is data. Text after a closing quote is
   damage, unless it's a separator that gets the header refused.
 - The refusal for a missing `--separator` names the first such character, and comes instead of any

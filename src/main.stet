@@ -250,6 +250,11 @@ fn split<S: Scanner>(edit records: Export<S>, take frame: Frame, options: Option
     return report(exit, "stopped early, after {splitter.output.summary()}")
   }
 
+  has_records = splitter.output.part_count + splitter.output.set_aside_count > 0
+  if options.format is :csv and not has_records {
+    Log.line("safesplit: the export has only a header, so it may have been cut short or not be CSV")
+  }
+
   exit: Exit = if splitter.output.set_aside_count > 0 { :set_aside } else { :success }
   report(exit, splitter.output.summary())
 }
