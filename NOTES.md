@@ -1,9 +1,6 @@
 # Notes
 
 ## Open question
-- Should `--max-records` cut a group in order to fill a part? The ticket doesn't mention `--key`, so
-  rule 4 stands: a part ends short of N records if the next group would take it past N. A group of
-  more than N records wouldn't fit in an empty part, so it's divided, and rule 14 holds too.
 - Is `sep=";"` a `sep=` line? I took the ticket's "bare or in quotes" to be about the whole line, as
   in its case `"SEP=;"`. So a line with quotes around just the character is an ordinary header.
 
@@ -118,7 +115,8 @@ CSV
 - Rows may have more or fewer cells than the header.
 - Keys are compared byte for byte, once their quoting is undone. An empty cell is a key too.
 - `--key` has to name exactly one column, in the export's own encoding.
-- Any encoding that extends ASCII passes through. A UTF-8 byte-order mark is repeated in each part,
+- Any encoding that extends ASCII passes through, within README.md's limit for Shift JIS.
+  A UTF-8 byte-order mark is repeated in each part,
   and a UTF-16 one is refused. So is a header with a NUL byte, which is how UTF-16 usually shows
   without one.
 

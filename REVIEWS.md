@@ -1,5 +1,7 @@
 # Reviews
 
+The owner has since decided all ten of the questions below, and README.md gives the rules.
+
 ## 2027-01-07, at 6060fc5
 
 **No bug found.** I tried these on the built program:

@@ -1397,6 +1397,26 @@ test "an order stays with its items, even if that leaves a part short of --max-r
   })
 }
 
+test "only an order with more than --max-records is divided, and a run resumes after it"
+    with scenarios {
+  with_tool(() => {
+    input = "{orders}3,cap\n3,box\n"
+    write_file("x.csv", input)
+    first = split_rows("--limit 1000 --key order --max-records 2 x.csv", "")
+    expect first.exit_code == 0
+      and parts(first.stdout) == [
+        "order,item\n1,pen\n",
+        "order,item\n2,ink\n2,nib\n",
+        "order,item\n3,pad\n3,cap\n",
+        "order,item\n3,box\n",
+      ]
+
+    second = resume_by_twos("--key order", "{input}4,ink\n")
+    expect second.exit_code == 0 and second.stderr.contains("resuming")
+    expect second.stdout == "o/part-000005.csv\n"
+  })
+}
+
 test "a part with --max-records records is announced at the next, while the input is open"
     with scenarios {
   with_tool(() => {
