@@ -14,10 +14,11 @@ import ./old_files { Mismatch }
 import ./options { Options }
 import ./out_folder
 import ./output { BadFolder, LostPart, Output }
+import ./packer { Packer }
 import ./scanning { Scanner }
 import ./sep_line { is_sep_line }
 import ./source
-import ./splitter { Splitter }
+import ./splitter { Settings, Splitter }
 
 // No part that is saved is larger than --limit.
 claim before Output.save_part(_, part) {
@@ -208,10 +209,10 @@ fn split<S: Scanner>(edit records: Export<S>, take frame: Frame, options: Option
 
   // CSV, and only CSV, is checked for a last record that was cut short.
   claim before Splitter.split(splitter, _) {
-    splitter.expects_line_endings == (options.format is :csv)
+    splitter.settings.expects_line_endings == (options.format is :csv)
   }
 
-  claim before Splitter.split(splitter, _) { splitter.is_resuming == options.resume }
+  claim before Splitter.split(splitter, _) { splitter.settings.is_resuming == options.resume }
 
   layout = Layout { folder: options.out.path(), extension: options.format.name }
   output = Output.open(layout, is_resuming: options.resume)
@@ -223,16 +224,15 @@ fn split<S: Scanner>(edit records: Export<S>, take frame: Frame, options: Option
     }
   }
 
-  var splitter = Splitter.new(
-    output,
-    frame,
-    options.limit.bytes,
-    options.max_records,
+  settings = Settings {
     expects_keys: options.key is not none,
     expects_line_endings: options.format is :csv,
     is_resuming: options.resume,
     announce_from,
-  )
+  }
+
+  packer = Packer.new(frame, options.limit.bytes, options.max_records)
+  var splitter = Splitter.new(output, packer, settings)
   splitter.split(edit records) catch e {
     exit = match e {
       InputError(cause) => report(:bad_input, "{cause}")

@@ -11,7 +11,16 @@ import ./packer { MaxRecords, Packer, Part }
 import ./rules { Found, Record }
 import ./scanning { Scanner }
 
+// What the options ask for, apart from the limits, which are the packer's.
+pub data Settings {
+  expects_keys: Bool,
+  expects_line_endings: Bool,
+  is_resuming: Bool,
+  announce_from: Int,  // The number of the first part to announce, whether it's old or new.
+}
+
 pub type Splitter {
+  pub readonly settings: Settings,
   pub readonly output: Output,
   record_count: Size = 0,  // How many are in a part, held for one or set aside.
   pub readonly records: ProofOnly<List<Record>> = proof_only([]),  // Those records.
@@ -20,10 +29,7 @@ pub type Splitter {
   records_to_last_old_part: ProofOnly<Int> = proof_only(0),
   packer: Packer,
   old_group: OldGroup = :closed,
-  expects_keys: Bool,  // --key was given, and every record so far has had it.
-  pub readonly expects_line_endings: Bool,
-  pub readonly is_resuming: Bool,
-  announce_from: Int,  // The number of the first part to announce, whether it's old or new.
+  has_warned_of_missing_key: Bool = false,
 }
   claim @packer.room() >= 1 and @record_count == @records.size
 
@@ -109,14 +115,14 @@ pub spec fn Splitter.limit(self) -> Int { @packer.limit }
 pub spec fn Splitter.max_records(self) -> MaxRecords? { @packer.max_records }
 
 spec fn Splitter.has_settings_of(self, other: Splitter) -> Bool {
-  @packer.has_settings_of(other.packer)
-    and @expects_line_endings == other.expects_line_endings
-    and @is_resuming == other.is_resuming
+  @packer.has_settings_of(other.packer) and @settings == other.settings
 }
 
 // Whether the record at that position has its line ending, needs none or has had its warning.
 spec fn Splitter.has_checked_ending(self, record_number: Int, text: [u8]) -> Bool {
-  not @expects_line_endings or text.last() == '\n' or warn_of_missing_ending(record_number) called
+  not @settings.expects_line_endings
+    or text.last() == '\n'
+    or warn_of_missing_ending(record_number) called
 }
 
 spec fn Splitter.has_checked_endings(self) -> Bool {
@@ -130,26 +136,20 @@ spec fn Splitter.has_checked_endings_since(self, start: Splitter) -> Bool {
   }
 }
 
-pub fn Splitter.new(
-  take output: Output,
-  take frame: Frame,
-  limit: Size,
-  max_records: MaxRecords?,
-  expects_keys: Bool,
-  expects_line_endings: Bool,
-  is_resuming: Bool,
-  announce_from: Int,
-) -> Splitter {
-  proved require frame.room(limit) >= 1 and output.parts == [] and output.aside_files == []
+pub fn Splitter.new(take output: Output, take packer: Packer, settings: Settings) -> Splitter {
+  proved require output.parts == [] and output.aside_files == []
+  proved require packer.room() >= 1
+    and packer.held() == []
+    and packer.group == []
+    and packer.key is none
   claim result.is_ready() and result.records == []
 
-  packer = Packer.new(frame, limit, max_records)
-  Splitter { output, packer, expects_keys, expects_line_endings, is_resuming, announce_from }
+  Splitter { settings, output, packer }
 }
 
 pub fn Splitter.split<S: Scanner>(edit self, edit export: Export<S>) {
   proved require export.is_between_records() and @is_ready() and @records == []
-  proved require (@is_resuming or @output.has_matched()) and @output.announce_error is none
+  proved require (@settings.is_resuming or @output.has_matched()) and @output.announce_error is none
   claim @has_settings_of(old self)
   claim before Output.save_part(_, part) { part.bytes.size <= old @limit() }
   claim before Output.save_part(_, part) {
@@ -164,10 +164,12 @@ pub fn Splitter.split<S: Scanner>(edit self, edit export: Export<S>) {
 
   // Whatever stops a run without --resume, the records so far are saved, unless it's a part that
   // can't be.
-  claim @has_saved_all() or (fails and (@is_resuming or Output.save_part failed _))
+  claim @has_saved_all() or (fails and (@settings.is_resuming or Output.save_part failed _))
 
   // With --resume, the open part is saved only once the export has no more records.
-  claim not @is_resuming or Splitter.add_records returned _ or Splitter.save_last_part never called
+  claim not @settings.is_resuming
+    or Splitter.add_records returned _
+    or Splitter.save_last_part never called
 
   claim if succeeds or fails InputError(_) { @output.announce_error is none }
 
@@ -180,21 +182,21 @@ pub fn Splitter.split<S: Scanner>(edit self, edit export: Export<S>) {
     if io.holds(export.name(), contents) {
       spec found = (old export).remaining(contents)
       (if succeeds { found == Found { records: @records } })
-        and (if not @is_resuming and fails InputError(:damaged(problem, _)) {
+        and (if not @settings.is_resuming and fails InputError(:damaged(problem, _)) {
           found == Found { records: @records, problem }
         })
     }
   }
 
-  if @is_resuming {
+  if @settings.is_resuming {
     @match_old_files(edit export)
-    @output.announce_old_parts(@announce_from)
+    @output.announce_old_parts(@settings.announce_from)
   }
 
   // A pipe can't be read again, so the records that arrived whole are saved whatever follows them.
   // But --resume promises to supply them again, and a short part would shift all the later ones.
   @add_records(edit export) catch e {
-    if e is not LostPart(_) and not @is_resuming { @save_last_part() }
+    if e is not LostPart(_) and not @settings.is_resuming { @save_last_part() }
     fail e
   }
 
@@ -268,8 +270,8 @@ fn save_parts(edit output: Output, parts: [Part]) {
 
 // JSON has no header to check --key against, so a misspelled one would silently divide every group.
 fn Splitter.warn_of_missing_key(edit self) {
-  if not @expects_keys { return }
-  @expects_keys = false
+  if not @settings.expects_keys or @has_warned_of_missing_key { return }
+  @has_warned_of_missing_key = true
   n = @record_count + 1
   Log.line("safesplit: record {n} is the first with no --key field, and such records stand alone")
 }
@@ -277,7 +279,9 @@ fn Splitter.warn_of_missing_key(edit self) {
 // Only an export's last row can lack its line ending. This comes before the row is saved, so that
 // no later failure can keep the warning back.
 fn Splitter.check_ending(self, last_byte: u8?) {
-  if @expects_line_endings and last_byte != '\n' { warn_of_missing_ending(@record_count + 1) }
+  if @settings.expects_line_endings and last_byte != '\n' {
+    warn_of_missing_ending(@record_count + 1)
+  }
 }
 
 fn warn_of_missing_ending(number: Int) {
