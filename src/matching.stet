@@ -89,16 +89,8 @@ fn Splitter.match_next<S: Scanner>(edit self, edit export: Export<S>) -> Bool {
       and @packer.held() == old @packer.held() + if result { [export.record] } else { [] }
   }
 
-  next = export.next(@packer.room())
-  match next {
-    :fits => @hold(export.record, export.scanner.key())
-    :too_large => @match_set_aside(edit export)
-    :end => fail Mismatch.past_the_end(@output.next_unmatched_path())
-  }
-
-  @record_count += 1
-  @records = proof_only(@records + [export.latest()])
-  @old_group.note_record(@record_count, export.scanner.key(), is_set_aside: next is :too_large)
+  next = @take_record(edit export, Splitter.hold, Splitter.match_set_aside)
+  if next is :end { fail Mismatch.past_the_end(@output.next_unmatched_path()) }
   next is :fits
 }
 
@@ -107,15 +99,12 @@ fn Splitter.hold(edit self, text: [u8], key: [u8]?) {
   spec records = old @records + [Record { text, key }]
   proved require @is_ready() and text.size <= @packer.room()
   claim @has_settings_of(old self) and @records == old @records
-  claim @has_checked_ending(@record_count + 1, text)
   claim if succeeds {
     @accounts_for(records)
       and @has_group_of(records)
       and @packer.held() == old @packer.held() + [text]
   }
 
-  if key is none { @warn_of_missing_key() }
-  @check_ending(text.last())
   number = @record_count + 1
   if @output.next_old_set_aside() == number {
     fail Mismatch.stray(@output.layout.set_aside_path(number))

@@ -2,7 +2,7 @@
 part matching
 
 import io
-import ./export { Export, InputError }
+import ./export { Export, InputError, Next }
 import ./frame { Frame }
 import ./old_files { Mismatch, OldFile }
 import ./old_group { OldGroup }
@@ -230,18 +230,34 @@ fn Splitter.add_records<S: Scanner>(edit self, edit export: Export<S>) {
     invariant @output.has_matched() and @output.announce_error is none
     invariant @has_checked_endings_since(old self)
 
-    next = export.next(@packer.room())
-    match next {
-      :fits => @pack(export.record, export.scanner.key())
-      :too_large => @set_aside(edit export)
-      :end => return
-    }
-
-    @record_count += 1
-    @records = proof_only(@records + [export.latest()])
-    @old_group.note_record(@record_count, export.scanner.key(), is_set_aside: next is :too_large)
+    if @take_record(edit export, Splitter.pack, Splitter.set_aside) is :end { return }
     @output.check_announcements()
   }
+}
+
+// Every record is taken here, whether it's for a new file or is matched with an old one. `place`
+// gets one that fits in a part, with its key, and `place_large` reads the rest of one that doesn't.
+fn Splitter.take_record<S: Scanner, E>(
+  edit self,
+  edit export: Export<S>,
+  place: fn(edit Splitter, [u8], [u8]?) fails E,
+  place_large: fn(edit Splitter, edit Export<S>) fails E,
+) -> Next {
+  next = export.next(@packer.room())
+  match next {
+    :fits => {
+      if export.scanner.key() is none { @warn_of_missing_key() }
+      @check_ending(export.record.last())
+      place(edit self, export.record, export.scanner.key())
+    }
+    :too_large => place_large(edit self, edit export)
+    :end => return next
+  }
+
+  @record_count += 1
+  @records = proof_only(@records + [export.latest()])
+  @old_group.note_record(@record_count, export.scanner.key(), is_set_aside: next is :too_large)
+  next
 }
 
 fn Splitter.pack(edit self, text: [u8], key: [u8]?) {
@@ -249,10 +265,7 @@ fn Splitter.pack(edit self, text: [u8], key: [u8]?) {
   proved require @is_ready() and @output.has_matched() and text.size <= @packer.room()
   claim @has_settings_of(old self) and @output.has_matched() and @records == old @records
   claim if succeeds { @accounts_for(records) and @has_group_of(records) }
-  claim @has_checked_ending(@record_count + 1, text)
 
-  if key is none { @warn_of_missing_key() }
-  @check_ending(text.last())
   parts = @packer.add(text, key)
   if not parts.is_empty() { @old_group.warn_if_continued() }
   save_parts(edit @output, parts)
