@@ -3,6 +3,7 @@
 import io
 import system { FileId }
 import unix { FileControl }
+import ./sink { Sink }
 
 // A draft that is dropped is removed, so its folder has to stay open until then.
 pub unique type Draft {
@@ -28,6 +29,17 @@ pub fn Draft.add(edit self, piece: [u8]) {
 
   @file.add(piece)
   @contents = proof_only(@contents + piece)
+}
+
+pub Draft is Sink {
+  spec fn file_name(self) -> Text { @name }
+
+  spec fn received(self) -> [u8] { @contents }
+
+  // It reads nothing.
+  spec fn agrees_with(self, _contents: [u8]) -> Bool { true }
+
+  fn receive(edit self, piece: [u8]) fails io.Error { @add(piece) }
 }
 
 // Moves it from the folder that it was created in. Fails if anything in `to` has that name.

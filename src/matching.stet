@@ -153,55 +153,9 @@ fn Splitter.match_set_aside<S: Scanner>(edit self, edit export: Export<S>) {
   }
 
   var file = OldFile.open(path)
-  last_byte = compare_large_record(edit export, edit file, @packer.frame)
-  @check_ending(last_byte)
+  @pass_large_record(edit export, edit file)
   file.finish()
   @finish_old_set_aside(file, proof_only(export.text()), export.scanner.key())
-}
-
-// Returns the record's last byte.
-fn compare_large_record<S: Scanner>(
-  edit export: Export<S>,
-  edit file: OldFile,
-  frame: Frame,
-) -> u8? {
-  proved require export.has_record() and export.text() == export.record and file.expected == []
-  claim export.name() == old export.name() and file.name() == old file.name()
-  claim if succeeds {
-    export.is_between_records()
-      and export.text().size >= old export.text().size
-      and result == export.text().last()
-      and file.expected == frame.file([export.text()])
-  }
-
-  claim if succeeds { file.stays_faithful(old file) }
-  claim every contents: List<u8> {
-    if succeeds and io.holds(export.name(), contents) {
-      export.remaining_from_latest(contents) == (old export).remaining_from_latest(contents)
-    }
-  }
-
-  var last_byte = export.record.last()
-  file.compare(frame.opening)
-  file.compare(export.record)
-  while export.is_mid_record {
-    invariant export.has_record() and export.name() == old export.name()
-    invariant file.name() == old file.name() and file.stays_faithful(old file)
-    invariant file.expected == frame.opening + export.text()
-    invariant export.text().size >= old export.text().size and last_byte == export.text().last()
-    invariant every contents: List<u8> {
-      if io.holds(export.name(), contents) {
-        export.remaining_from_latest(contents) == (old export).remaining_from_latest(contents)
-      }
-    }
-
-    export.next_piece()
-    file.compare(export.record)
-    last_byte = export.record.last() else last_byte
-  }
-
-  file.compare(frame.closing)
-  last_byte
 }
 
 fn Splitter.finish_old_set_aside(edit self, file: OldFile, text: ProofOnly<List<u8>>, key: [u8]?) {

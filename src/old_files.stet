@@ -2,6 +2,7 @@
 import io
 import unix { FileInfo }
 import ./layout { Layout, is_part_name }
+import ./sink { Sink, stays_faithful }
 
 // Why the run can't carry on after the old files.
 pub type Mismatch =
@@ -116,13 +117,6 @@ pub spec fn OldFile.is_faithful(self) -> Bool {
   }
 }
 
-// The same, if the reads that led to `start` were faithful too.
-pub spec fn OldFile.stays_faithful(self, start: OldFile) -> Bool {
-  every contents: List<u8> {
-    if io.holds(@name(), contents) and start.describes(contents) { @describes(contents) }
-  }
-}
-
 pub fn OldFile.open(path: Path) -> OldFile {
   claim if succeeds {
     result.name() == path.display() and result.expected == [] and result.is_faithful()
@@ -137,7 +131,7 @@ pub fn OldFile.unmatched_size(self) -> Int { @size - @matched_size }
 
 pub fn OldFile.compare(edit self, piece: [u8]) {
   claim @name() == old @name() and @expected == old @expected + piece
-  claim if succeeds { @stays_faithful(old self) }
+  claim if succeeds { stays_faithful(self, old self) }
 
   @expected = proof_only(@expected + piece)
   if piece.size > @unmatched_size() { @has_difference = true }
@@ -153,6 +147,16 @@ pub fn OldFile.compare(edit self, piece: [u8]) {
   } else {
     @has_difference = true
   }
+}
+
+pub OldFile is Sink {
+  spec fn file_name(self) -> Text { @name() }
+
+  spec fn received(self) -> [u8] { @expected }
+
+  spec fn agrees_with(self, contents: [u8]) -> Bool { @describes(contents) }
+
+  fn receive(edit self, piece: [u8]) fails io.Error { @compare(piece) }
 }
 
 // Whether the file is just the pieces that it was compared with.

@@ -10,6 +10,7 @@ import ./output { AsideFile, LostPart, Output }
 import ./packer { MaxRecords, Packer, Part }
 import ./rules { Found, Record }
 import ./scanning { Scanner }
+import ./sink { Sink, stays_faithful }
 
 // What the options ask for, apart from the limits, which are the packer's.
 pub data Settings {
@@ -303,7 +304,6 @@ fn warn_of_missing_ending(number: Int) {
   Log.line("safesplit: record {number} has no line ending, so the export may have been cut short")
 }
 
-// The record gets the same frame as a part, so that its file is valid alone too.
 fn Splitter.set_aside<S: Scanner>(edit self, edit export: Export<S>) {
   // What has been read of the record is already too large for a part by itself.
   proved require not @packer.fits([export.record])
@@ -329,27 +329,8 @@ fn Splitter.set_aside<S: Scanner>(edit self, edit export: Export<S>) {
   }
 
   {
-    var draft = @output.start_draft(), last_byte = export.record.last()
-    draft.add(@packer.frame.opening)
-    draft.add(export.record)
-    while export.is_mid_record {
-      invariant export.has_record() and export.name() == old export.name()
-      invariant draft.contents == @packer.frame.opening + export.text()
-      invariant export.text().size > @packer.room() and last_byte == export.text().last()
-      invariant every contents: List<u8> {
-        if io.holds(export.name(), contents) {
-          export.remaining_from_latest(contents) == (old export).remaining_from_latest(contents)
-        }
-      }
-
-      export.next_piece()
-      draft.add(export.record)
-      last_byte = export.record.last() else last_byte
-    }
-
-    @check_ending(last_byte)
-    draft.add(@packer.frame.closing)
-    prove draft.contents == @packer.frame.file([export.text()])
+    var draft = @output.start_draft()
+    @pass_large_record(edit export, edit draft)
     @output.set_aside(@record_count + 1, draft)
   } catch io.Error { reason: :canceled, .. } {
     fail InputError.interrupted
@@ -357,6 +338,52 @@ fn Splitter.set_aside<S: Scanner>(edit self, edit export: Export<S>) {
 
   proof adds_aside_file(@records, export.latest(), @packer.frame, @packer.room())
   @packer.note_key(export.scanner.key())
+}
+
+// Reads the rest of a record that is too large for a part, and gives `file` the bytes of its own
+// file. That has the same frame as a part, so that it's valid alone too.
+fn Splitter.pass_large_record<S: Scanner, F: Sink>(self, edit export: Export<S>, edit file: F) {
+  proved require export.has_record() and export.text() == export.record and file.received() == []
+  claim export.name() == old export.name()
+  claim if succeeds {
+    export.is_between_records()
+      and export.text().size >= old export.text().size
+      and @has_checked_ending(@record_count + 1, export.text())
+  }
+
+  claim if succeeds {
+    file.received() == @packer.frame.file([export.text()]) and stays_faithful(file, old file)
+  }
+
+  claim every contents: List<u8> {
+    if io.holds(export.name(), contents) {
+      spec found = (old export).remaining_from_latest(contents)
+      (if succeeds { found == export.remaining_from_latest(contents) })
+        and (if fails InputError(:damaged(problem, _)) { found == Found { problem } })
+    }
+  }
+
+  var last_byte = export.record.last()
+  file.receive(@packer.frame.opening)
+  file.receive(export.record)
+  while export.is_mid_record {
+    invariant export.has_record() and export.name() == old export.name()
+    invariant file.received() == @packer.frame.opening + export.text()
+      and stays_faithful(file, old file)
+    invariant export.text().size >= old export.text().size and last_byte == export.text().last()
+    invariant every contents: List<u8> {
+      if io.holds(export.name(), contents) {
+        export.remaining_from_latest(contents) == (old export).remaining_from_latest(contents)
+      }
+    }
+
+    export.next_piece()
+    file.receive(export.record)
+    last_byte = export.record.last() else last_byte
+  }
+
+  @check_ending(last_byte)
+  file.receive(@packer.frame.closing)
 }
 
 fn Splitter.save_last_part(edit self) {
