@@ -1,58 +1,18 @@
 // These tests run the real main on a simulated machine.
 import file_details
 import io
+import shlex
+import sim
+import system
 import server/scenarios {
   CommandResult, becomes_true, check_concurrent, main_host, read_file, run_command, start_command,
   wait, write_file,
 }
-import shlex
-import sim
-import system
 import ./model
-
-const orders = "order,item\n1,pen\n2,ink\n2,nib\n3,pad\n"
-
-fn with_tool(scene: fn()) {
-  scenarios.run(main, autostart: false, files: [("orders.csv", orders)], scene)
-}
-
-fn split_rows(options: Str, input: [u8]) -> CommandResult {
-  run_command("--format csv --out o {options}", input)
-}
-
-fn split_elements(options: Str, input: [u8]) -> CommandResult {
-  run_command("--format json --out o {options}", input)
-}
-
-// Returns the contents of the parts that were announced.
-fn parts(stdout: Str) -> List<Text> {
-  stdout.lines().map(path => read_file(path) else panic("{path} was announced, but is missing"))
-}
-
-// Returns every file below the folder, by its path.
-fn files_in(folder: Str) -> Map<Text, List<u8>> {
-  var files = main_host().edit_disk(disk => copy disk.files)
-  files.retain((path, _) => path.starts_with("{folder}/"))
-  files
-}
-
-fn failure(exit_code: Int, message: Str) -> CommandResult {
-  CommandResult { exit_code, stderr: "safesplit: {message}\n" }
-}
-
-type PieceSize = Int where 1 <= it <= 64
-
-// Gives the input to a run through a pipe, and lets it read each piece before it sends the next.
-fn run_in_pieces(arguments: Str, input: [u8], piece_size: PieceSize) -> CommandResult {
-  process = start_command(arguments)
-  for piece in input.chunks(piece_size) {
-    process.type_bytes(piece)
-    wait(10ms)
-  }
-
-  process.close_input()
-  exit_code = process.wait_for_exit(1m) else panic("the run didn't end with its input")
-  CommandResult { exit_code, stdout: process.stdout(), stderr: process.stderr() }
+import ./command/helpers {
+  PieceSize, failure, files_in, finished_files, mismatch, more_orders, numbers_and_text, orders,
+  parts, resume_numbers, resume_orders, run_in_pieces, split_elements, split_rows, widened,
+  with_tool,
 }
 
 // With no piece size, the export is a file.
@@ -361,15 +321,6 @@ test "UTF-16 is refused even with no byte-order mark" with scenarios {
   with_tool(() => {
     expect split_rows("-l 8", "k\n1\n2\n".bytes.flat_map(byte => [byte, 0]))
       == failure(3, "at byte 0: the header has a NUL, so the input may be UTF-16 or compressed")
-  })
-}
-
-// Returns UTF-16 or UTF-32, for a text with nothing above U+FFFF.
-fn widened(text: Str, width: Size, is_big_endian: Bool) -> List<u8> {
-  text.char_list().flat_map(char => {
-    var unit = copy u32(Int(char)).le_bytes()[..width]
-    if is_big_endian { unit.reverse() }
-    unit
   })
 }
 
@@ -793,10 +744,6 @@ test "a signal saves the whole records that were held, and leaves out a partial 
   })
 }
 
-fn resume_orders(options: Str, input: [u8]) -> CommandResult {
-  split_rows("--limit 23 --key order --resume {options}", input)
-}
-
 test "with --resume and no old files, a run that finishes is like any other" with scenarios {
   with_tool(() => {
     if each(false, true) { write_file("o/readme.txt", "mine") }
@@ -853,10 +800,6 @@ test "with --resume, a JSON array's last part is still finished at its bracket" 
     expect result.exit_code == 3 and parts(result.stdout) == ["[1,2]"]
   })
 }
-
-const more_orders = "{orders}3,cap\n4,box\n"
-
-fn mismatch(message: Str) -> CommandResult { failure(2, "can't resume: {message}") }
 
 test "a stopped run is resumed after its last part, and a finished one saves nothing"
     with scenarios {
@@ -1009,10 +952,6 @@ test "old records get their warnings too, and positions count from the export's 
     expect read_file("p/set-aside/record-000002.json") == `["too large"]`
   })
 }
-
-const numbers_and_text = `[1, 2, 3, "far too large", 4, 5]`
-
-fn resume_numbers(input: Str) -> CommandResult { split_elements("--limit 5 --resume", input) }
 
 test "the records before an old set-aside one go in a new part, and the run exits with 1"
     with scenarios {
@@ -1263,13 +1202,6 @@ test "after an old file is tampered with, a run goes on only if the model finds 
   new_path = if tampering is :renumber { path.replace("-0000", "-0001") } else { path }
   if tampering is not :remove { files[new_path] = bytes }
   expect_same_as_model(case, piece_size, model.Resume { old_files: files, announce_from: 1 })
-}
-
-// Leaves out the hidden files that a killed run leaves behind.
-fn finished_files() -> model.Files {
-  var files = files_in("o")
-  files.retain((path, _) => not path.contains("/."))
-  files
 }
 
 // A run ends that way once it has been given some of the export.
