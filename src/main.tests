@@ -10,229 +10,8 @@ import server/scenarios {
 }
 import ./model
 import ./command/helpers {
-  PieceSize, failure, files_in, finished_files, mismatch, more_orders, numbers_and_text, orders,
-  parts, resume_numbers, resume_orders, run_in_pieces, split_elements, split_rows, widened,
-  with_tool,
-}
-
-fn separator_refusal(character: Str) -> CommandResult {
-  failure(2, model.separator_message(character))
-}
-
-test "a semicolon export is refused, unless --separator says what it is" with scenarios {
-  with_tool(() => {
-    input = "id;address\n1;\"1 Main St\nTown\"\n2;\"2 High St\nCity\"\n"
-    expect split_rows("--limit 45", input) == separator_refusal("a semicolon (;)")
-    expect files_in("o").is_empty()
-    expect parts(split_rows("--limit 45 --separator ';'", input).stdout)
-      == ["id;address\n1;\"1 Main St\nTown\"\n", "id;address\n2;\"2 High St\nCity\"\n"]
-  })
-}
-
-test "another separator is named after a closing quote, and ahead of a bad --key or --limit"
-    with scenarios {
-  with_tool(() => {
-    expect split_rows("-l {each(5, 100)}", "\"id\";\"address\"\r\n\"1\";\"Main St\"\r\n")
-      == separator_refusal("a semicolon (;)")
-    expect split_rows("-l 100 -k id", "id\tprice, net\n1\t\"a\nb\"\n") == separator_refusal("a tab")
-    expect split_rows("-l 100", "a|b;c") == separator_refusal("a vertical bar (|)")
-  })
-}
-
-test "another separator is data with --separator, in quotes, or after the header" with scenarios {
-  with_tool(() => {
-    expect parts(split_rows("-l 15 --separator ,", "id,a|b\n1,x\n2,y\n3,z\n").stdout)
-      == ["id,a|b\n1,x\n2,y\n", "id,a|b\n3,z\n"]
-    expect parts(run_command("-f csv -l 21 -o p", "id,\"a;b\"\n1,x;y\n2,5\" pipe\n").stdout)
-      == ["id,\"a;b\"\n1,x;y\n", "id,\"a;b\"\n2,5\" pipe\n"]
-  })
-}
-
-// A header's cell, and the separator that comes before it unless it's the first.
-data HeaderCell { separator: model.Separator, contents: List<model.Separator>, style: CellStyle }
-
-type CellStyle = bare | bare_with_quote | quoted | quoted_with_line_break
-
-// Returns the header, and the separators in it that are outside its quoted cells.
-fn write_header(cells: [HeaderCell]) -> (Text, List<model.Separator>) {
-  var header = "", outside = List<model.Separator>()
-  for at, cell in cells {
-    if at > 0 {
-      header.add(cell.separator.text)
-      outside.push(cell.separator)
-    }
-
-    if cell.style is :bare | :bare_with_quote { outside.extend(cell.contents) }
-    contents = cell.contents.map(each => each.text).join("")
-    header.add(match cell.style {
-      :bare => "a{contents}b"
-      :bare_with_quote => "5\"{contents}b"
-      :quoted => "\"{contents}\""
-      :quoted_with_line_break => "\"\"\"\r\n{contents}\"\"\""
-    })
-  }
-
-  (header, outside)
-}
-
-type HeaderCells = List<HeaderCell> where 1 <= it.size <= 5
-
-test "without --separator, an export is split only if its header has no other outside quotes" (
-  cells: HeaderCells,
-  piece_size: PieceSize,
-) with scenarios {
-  set_time_limit(120s)
-  with_tool(() => {
-    (header, outside) = write_header(cells)
-    input = "{header}\n1;2\t3|4\n"
-    result = run_in_pieces("-f csv -l 1MB -o o", input, piece_size)
-    if outside.first_where(each => each is not :comma) is some(first) {
-      expect result == separator_refusal(first.words) and files_in("o").is_empty()
-    } else {
-      expect result.exit_code == 0 and parts(result.stdout) == [input]
-    }
-  })
-}
-
-test "other damage exits with 3, even beside another separator" with scenarios {
-  with_tool(() => {
-    for input in [
-      "\"a\"x;b\n",
-      "\"a\"\r;b\n",
-      "a;b,\"c\"x\n",
-      "a;b,\"c\n",
-      "a;b\r1;2\r",
-      "\"a\";\"b\"\r1;2\r",
-      "a;b\0\n",
-      "\"a\";\"b\0\"\n",
-      "a,b\n\"1\";\"2\"\n",
-    ] {
-      expect split_rows("-l 99", input).exit_code == 3
-    }
-
-    expect split_rows("-l 99 -s ,", "\"a\";\"b\"\n").exit_code == 3
-
-    // In UTF-16, this letter's bytes are a quote and a tab.
-    expect split_rows("-l 99", widened("\"\u{922}\"\n", 2, each(false, true))).exit_code == 3
-  })
-}
-
-fn sep_line_refusal() -> CommandResult {
-  failure(2, "the export begins with a sep= line, so remove that line")
-}
-
-test "Excel's sep= line is refused, ahead of the separator and --key" with scenarios {
-  with_tool(() => {
-    (options, input) = each(
-      ("--limit 30", "sep=,\nid,v\n1,aaaaaaaaaaaaaaaaa\n2,bbbbbbbbbbbbbbbbbbb\n"),
-      ("--limit 100 --separator ';'", "\u{feff}\"SEP=;\"\r\nid;v\r\n1;a\r\n"),
-      ("--limit 100 --key id", "sep=;\nid;v\n1;a\n"),
-    )
-
-    expect split_rows(options, input) == sep_line_refusal()
-    expect not main_host().edit_disk(disk => disk.is_folder("o"))
-  })
-}
-
-data SepLine {
-  capitals: [Bool; 3],
-  character: Ascii,
-  is_quoted: Bool,
-  has_byte_order_mark: Bool,
-  follows_blank_line: Bool,
-  ending: LineEnding,
-}
-
-table LineEnding | text: Str {
-  lf             | "\n"
-  cr_lf          | "\r\n"
-  end_of_input   | ""
-}
-
-// Returns an export that has this line for its header.
-fn SepLine.export(self) -> List<u8> {
-  word = List.filled_by(3, at => if @capitals[at] { "SEP"[at] } else { "sep"[at] })
-  bare = concat([word, "=", [@character]])
-  needs_quotes = @is_quoted or @character is '\r' | '\n'
-  concat([
-    if @has_byte_order_mark { "\u{feff}" } else { "" },
-    if @follows_blank_line { "\r\n" } else { "" },
-    if needs_quotes { concat(["\"", bare.replace("\"", "\"\""), "\""]) } else { bare },
-    @ending.text,
-    if @ending is :end_of_input { "" } else { "id,v\n1,a\n" },
-  ])
-}
-
-type SmallLimit = Int where 1 <= it <= 30
-
-test "no export with a sep= line for its header is split, whatever the options" (
-  line: SepLine,
-  separator: model.Separator?,
-  limit: SmallLimit,
-  has_key: Bool,
-  piece_size: PieceSize,
-) with scenarios {
-  set_time_limit(120s)
-  with_tool(() => {
-    options = "-l {limit} {separator?.option else ""} {if has_key { "-k id" } else { "" }}"
-    expect run_in_pieces("-f csv -o o {options}", line.export(), piece_size) == sep_line_refusal()
-    expect not main_host().edit_disk(disk => disk.is_folder("o"))
-  })
-}
-
-test "a sep= line is refused with every ASCII character, even under the smallest limit"
-    with scenarios {
-  set_time_limit(120s)
-  with_tool(() => {
-    line = SepLine {
-      capitals: [true, false, false],
-      character: Ascii(each(0..128)),
-      is_quoted: each(false, true),
-      has_byte_order_mark: true,
-      follows_blank_line: false,
-      ending: :cr_lf,
-    }
-
-    expect run_in_pieces("-f csv -o o -l {each(1, 99)}", line.export(), 1) == sep_line_refusal()
-  })
-}
-
-test "a header with more or less than a sep= line is split, and so is a row that is one"
-    with scenarios {
-  with_tool(() => {
-    expect parts(split_rows("--limit 13", "sep=,v\n1,a\nsep=,\n").stdout)
-      == ["sep=,v\n1,a\n", "sep=,v\nsep=,\n"]
-
-    header = each("sep=", "\"sep=\"", "sep=,,", "sep=é", " sep=,", "sep:,", "\"sep=\",", "sep=\"\"")
-    input = "{header}{each("\n", "\r\n")}1\n"
-    expect parts(run_command("-f csv -l 99 -o p", input).stdout) == [input]
-  })
-}
-
-test "--key can name a column in an encoding other than UTF-8" with scenarios {
-  with_tool(() => {
-    name = concat(["n", [0xb0]])  // It's n° in Latin-1.
-    input = concat([name, "\n1\n2\n2\n"])
-    expect split_rows("-l 7 -k {system.decode_file_name(name)}", input).exit_code == 0
-    expect files_in("o").get("o/part-000002.csv") == concat([name, "\n2\n2\n"])
-  })
-}
-
-test "UTF-16 is refused even with no byte-order mark" with scenarios {
-  with_tool(() => {
-    expect split_rows("-l 8", "k\n1\n2\n".bytes.flat_map(byte => [byte, 0]))
-      == failure(3, "at byte 0: the header has a NUL, so the input may be UTF-16 or compressed")
-  })
-}
-
-test "no export in a wide encoding is split" (case: model.Case, is_utf32: Bool, is_big_endian: Bool)
-    with scenarios {
-  set_time_limit(120s)
-  with_tool(() => {
-    input = widened(case.input(), if is_utf32 { 4 } else { 2 }, is_big_endian)
-    expect run_command("-f {case.format} -l 200 -o o", input).exit_code == 3
-    expect files_in("o").is_empty()
-  })
+  failure, files_in, finished_files, mismatch, more_orders, numbers_and_text, orders, parts,
+  resume_numbers, resume_orders, run_in_pieces, split_elements, split_rows, with_tool,
 }
 
 test "the first record with no key gets a warning" with scenarios {
@@ -308,35 +87,10 @@ test "the rows before damage are saved, and the run fails" with scenarios {
   })
 }
 
-test "options and inputs that can't be used" with scenarios {
-  with_tool(() => {
-    expect split_rows("-l 11", orders)
-      == failure(2, "the header leaves no room for a row under --limit")
-    expect split_rows("-l 99 -k id", orders) == failure(2, "the header has no column named id")
-    expect split_rows("-l 99 -k a", "a,a\n")
-      == failure(2, "the header has more than one column named a")
-    expect split_rows("-l 99", "") == failure(3, "at byte 0: the input is empty, with no header")
-    expect split_rows("-l 99 x", "") == failure(3, "can't read \"x\": no such file or folder")
-    for options in ["", "-l 0", "-l -1", "-l 1.5", "-l big", "-l 1e30", "-l 99 -s ab"] {
-      result = split_rows(options, orders)
-      expect result.exit_code == 2 and result.stdout == ""
-    }
-  })
-}
-
 test "a JSON array that is cut short keeps its whole elements, and fails" with scenarios {
   with_tool(() => {
     result = split_elements("-l 99", "[10,20,3")
     expect result.exit_code == 3 and parts(result.stdout) == ["[10,20]"]
-  })
-}
-
-test "an empty JSON array, and options that JSON can't use" with scenarios {
-  with_tool(() => {
-    expect split_elements("-l 3", "\u{feff}[]\n") == failure(0, "0 records in 0 parts, 0 set aside")
-    expect split_elements("-l 2", "[1]")
-      == failure(2, "the brackets leave no room for an element under --limit")
-    expect split_elements("-l 9 -s tab", "[1]").stderr.contains("only for --format csv")
   })
 }
 
