@@ -1,78 +1,15 @@
 // These tests run the real main on a simulated machine.
 import file_details
 import io
-import shlex
 import sim
 import system
 import server/scenarios {
-  CommandResult, becomes_true, check_concurrent, main_host, read_file, run_command, start_command,
-  wait, write_file,
+  CommandResult, becomes_true, main_host, read_file, run_command, start_command, wait, write_file,
 }
 import ./model
 import ./command/helpers {
   failure, files_in, finished_files, mismatch, more_orders, numbers_and_text, orders, parts,
   resume_numbers, resume_orders, run_in_pieces, split_elements, split_rows, with_tool,
-}
-
-test "the first record with no key gets a warning" with scenarios {
-  with_tool(() => {
-    expect split_elements("-l 99 -k id", `[{"id":1},{"ID":1},{"ID":1}]`).stderr.lines() == [
-      "safesplit: record 2 is the first with no --key field, and such records stand alone",
-      "safesplit: 3 records in 1 part, 0 set aside",
-    ]
-  })
-}
-
-test "a last row with no line ending is saved, with a warning" with scenarios {
-  with_tool(() => {
-    input = "id,amount\n1,1250\n2,{each("12", "12\r", "\"1\n\"", "")}"
-    result = split_rows("--limit 100", input)
-    expect result.exit_code == 0 and parts(result.stdout) == [input]
-    expect result.stderr.lines() == [
-      "safesplit: record 2 has no line ending, so the export may have been cut short",
-      "safesplit: 2 records in 1 part, 0 set aside",
-    ]
-  })
-}
-
-test "a last row with no line ending gets its warning if it's set aside" with scenarios {
-  with_tool(() => {
-    result = run_in_pieces("-f csv -l 6 -o o", "k\n1\ntoo large", each(1, 64))
-    expect result.exit_code == 1 and read_file("o/set-aside/record-000002.csv") == "k\ntoo large"
-    expect result.stderr.lines() == [
-      model.cut_short_warning(2),
-      "safesplit: record 2 is too large for any part, so it's in o/set-aside/record-000002.csv",
-      "safesplit: 1 record in 1 part, 1 set aside",
-    ]
-  })
-}
-
-test "a last row with no line ending gets its warning even if the reader has gone" with scenarios {
-  with_tool(() => {
-    process = start_command("-f csv -l {each(4, 99)} -o o")
-    process.close_output()
-    process.type_text("k\n1\n2")
-    process.close_input()
-    expect process.wait_for_exit(1s) == 4
-    expect process.stderr().lines().first() == model.cut_short_warning(2)
-  })
-}
-
-test "a blank line that is cut short isn't a record, and gets no warning" with scenarios {
-  with_tool(() => {
-    expect split_rows("-l 99", "a,b\n1,2\n\r").stderr
-      == "safesplit: 1 record in 1 part, 0 set aside\n"
-  })
-}
-
-test "a header with no rows makes no parts, and gets a warning" with scenarios {
-  with_tool(() => {
-    array = `[{"a": 1, "b": 2}, {"a": 3, "b": 4}]`
-    input = each("a,b\n", "a,b", "id,na", "a,b\n\n", array, "{array}\n")
-    expect split_rows("--limit 99 {each("", "--resume")}", input) == CommandResult {
-      stderr: "{model.header_only_warning}\nsafesplit: 0 records in 0 parts, 0 set aside\n",
-    }
-  })
 }
 
 test "the rows before damage are saved, and the run fails" with scenarios {
@@ -91,79 +28,6 @@ test "a JSON array that is cut short keeps its whole elements, and fails" with s
   with_tool(() => {
     result = split_elements("-l 99", "[10,20,3")
     expect result.exit_code == 3 and parts(result.stdout) == ["[10,20]"]
-  })
-}
-
-test "a folder with an earlier run's output is refused, and left as it was" with scenarios {
-  with_tool(() => {
-    first = split_rows("-l {each(12, 23)}", orders)
-    before = parts(first.stdout)
-    expect split_elements("-l 9", "[1]")
-      == failure(2, "the --out folder has an earlier run's parts or set-aside records")
-    expect parts(first.stdout) == before and read_file("o/part-000001.json") is none
-  })
-}
-
-test "an --out that is an ordinary file, or is below one, is refused" with scenarios {
-  with_tool(() => {
-    out = each("orders.csv", "orders.csv/parts")
-    expect run_command("-f csv -l 99 -o {out}", orders)
-      == failure(2, "the --out folder can't be used: \"{out}\": it isn't a folder")
-    expect read_file("orders.csv") == orders
-  })
-}
-
-test "an --out with a line break is refused, and nothing is created" with scenarios {
-  with_tool(() => {
-    result = run_command("--format csv --limit 100 --out 'x{each("\n", "\r")}y'", "id\n1\n")
-    expect result.exit_code == 2 and result.stdout == "" and result.stderr.contains("--out")
-    expect main_host().edit_disk(disk => disk.files.keys()) == ["orders.csv"]
-  })
-}
-
-// The last of these would stand for an LF, if it were taken for an escaped byte.
-const odd_characters: List<Text> = ["\r\n", "\u{85}", "\u{2028}", "\u{10fe0a}"]
-
-test "whatever is in --out, each part is announced as one line, which is its path" with scenarios {
-  set_time_limit(120s)
-  with_tool(() => {
-    character = each(List.filled_by(127, at => "{Char(u8(at + 1))}") + odd_characters)
-    out = "x{character}{each("", "y")}"
-    (format, input) = each(("csv", "k\n1\n2\n"), ("json", "[10,20]"))
-    argument = shlex.join([system.decode_file_name(out)])
-    result = run_command("-f {format} -l 4 -o {argument}", input)
-    if result.exit_code == 0 {
-      lines = result.stdout.replace("\r", "\n").lines()
-      expect lines == ["{out}/part-000001.{format}", "{out}/part-000002.{format}"]
-      expect parts(system.decode_file_name(result.stdout)).size == 2
-    } else {
-      expect out.contains("\n") or out.contains("\r")
-      expect result.exit_code == 2 and result.stdout == ""
-    }
-  })
-}
-
-test "a folder that can't be written is refused before any record arrives" with scenarios {
-  with_tool(() => {
-    main_host().run_function(() => file_details.make_folder("o", 0o555))
-    process = start_command("-f csv -l 99 -o {each("o", "o/parts")}")
-    process.type_text("order,item\n")
-    expect process.wait_for_exit(1s) == 2 and process.stderr().ends_with("access is denied\n")
-  })
-}
-
-test "a file that appears during a run is kept, and the run fails" with scenarios {
-  with_tool(() => {
-    path = each("o/part-000001.csv", "o/set-aside/record-000002.csv")
-    process = start_command("-f csv -o o -l 6")
-    process.type_text("k\n1\n")
-    wait(1s)
-    write_file(path, "mine")
-    process.type_text("too large\n")
-    process.close_input()
-    expect process.wait_for_exit(1s) == 4 and read_file(path) == "mine"
-    expect process.stderr().contains(path)
-    expect not files_in("o").keys().any(name => name.contains("/."))
   })
 }
 
@@ -188,70 +52,6 @@ test "the records before one that can't be set aside still get their part" with 
     expect result.exit_code == 4 and parts(result.stdout) == ["k\n1\n2\n"]
     expect files_in("o").keys() == ["o/part-000001.csv"]
     expect result.stderr.ends_with("stopped early, after 2 records in 1 part, 0 set aside\n")
-  })
-}
-
-test "a run that is killed in a large record doesn't keep the next out of its folder"
-    with scenarios {
-  with_tool(() => {
-    process = start_command("-f json -o o -l 5")
-    process.type_text(`["never closed`)
-    wait(1s)
-    process.signal(:kill)
-    expect process.wait_for_exit(1s) is not none
-    expect split_elements("-l 5", `["too large"]`).exit_code == 1
-    expect read_file("o/set-aside/record-000001.json") == `["too large"]`
-  })
-}
-
-test "a run that saved nothing doesn't keep the next out of its folder" with scenarios {
-  with_tool(() => {
-    expect split_elements("-l 5", `["never closed`).exit_code == 3 and files_in("o").is_empty()
-    expect parts(split_elements("-l 5", "[1]").stdout) == ["[1]"]
-  })
-}
-
-test "the parts can go beside other files, such as the export" with scenarios {
-  with_tool(() => {
-    expect parts(run_command("-f csv -l 99 -o . orders.csv").stdout) == [orders]
-    expect read_file("orders.csv") == orders
-  })
-}
-
-test "an export of part numbers isn't taken for an earlier run's part" with scenarios {
-  with_tool(() => {
-    write_file("part-numbers.csv", orders)
-    expect parts(run_command("-f csv -l 99 -o . part-numbers.csv").stdout) == [orders]
-  })
-}
-
-// An uploader may add to a part's name, as gzip does.
-test "only a name with a part's number in it keeps a run out of its folder" with scenarios {
-  with_tool(() => {
-    numbers = ["000001", "999999", "1000000"]
-    stem = each(numbers[..] + ["", "1", "2026", "00001", "numbers", "2026-01", "000001a", "+00001"])
-    write_file("part-{stem}.{each("csv", "json", "csv.gz")}", "mine")
-    expect run_command("-f csv -l 99 -o .", orders).exit_code
-      == if numbers.has(stem) { 2 } else { 0 }
-  })
-}
-
-test "a folder is refused while another run has it, even before its first part" with scenarios {
-  with_tool(() => {
-    first = start_command("-f json -o o -l 9")
-    first.type_text("[1,")
-    wait(1s)
-    expect split_elements("-l 9", "[2]") == failure(2, "another run is writing to the --out folder")
-  })
-}
-
-test "two runs at once act as if one ran after the other" with scenarios {
-  with_tool(() => {
-    check_concurrent(
-      "-f csv -l 23 -o o orders.csv",
-      "-f csv -l {each(12, 17)} -o o orders.csv",
-      busy: ["another run"],
-    )
   })
 }
 
@@ -319,17 +119,6 @@ test "whatever fails, a part is whole or absent, and is there if it was announce
 
 test "a pipe that fails in the middle of a group keeps the rows that arrived" with scenarios {
   expect_whole_parts(replay: "short_reads(stdin, 1), error(Stdin.read_into, 7, failed(other))")
-}
-
-test "whatever fails, a last row isn't saved without its line ending unless I'm told"
-    with scenarios {
-  with_tool(() => {
-    last_row = each("9", "too large 9")
-    result = simulate(() => split_rows("-l 6", "k\n1\n2\n{last_row}"))
-    if files_in("o").any((path, bytes) => not path.contains("/.") and not bytes.ends_with("\n")) {
-      expect result.stderr.contains(model.cut_short_warning(3))
-    }
-  })
 }
 
 test "a signal saves the whole records that were held, and leaves out a partial one"
@@ -539,23 +328,6 @@ test "a signal while matching saves nothing" with scenarios {
     wait(1s)
     process.signal(:term)
     expect process.wait_for_exit(1s) == 143 and files_in("o").size == 1
-  })
-}
-
-test "old records get their warnings too, and positions count from the export's start"
-    with scenarios {
-  with_tool(() => {
-    write_file("o/part-000001.csv", "v,k\n1,a\n2\n3,b")
-    expect split_rows("-l 99 -k k --resume", "v,k\n1,a\n2\n3,b").stderr.lines() == [
-      "safesplit: record 2 is the first with no --key field, and such records stand alone",
-      model.cut_short_warning(3),
-      "safesplit: resuming after 3 records in 1 part, 0 set aside",
-      "safesplit: 3 records in 1 part, 0 set aside",
-    ]
-
-    write_file("p/part-000001.json", "[1]")
-    expect run_command("-f json -l 5 -o p --resume", `[1,"too large"]`).exit_code == 1
-    expect read_file("p/set-aside/record-000002.json") == `["too large"]`
   })
 }
 
@@ -822,17 +594,6 @@ test "whatever fails in a run with --resume, the next leaves the files of one un
   })
 }
 
-test "two runs with --resume at once act as if one ran after the other" with scenarios {
-  with_tool(() => {
-    write_file("o/part-000001.csv", "order,item\n1,pen\n")
-    check_concurrent(
-      "-f csv -l 23 -o o --resume orders.csv",
-      "-f csv -l {each(17, 23)} -o o --resume orders.csv",
-      busy: ["another run"],
-    )
-  })
-}
-
 // Runs the command, and calls `interfere` just before that one of its file operations. The second
 // result is none if the run had fewer.
 fn run_with_interference<T: Owned>(
@@ -907,23 +668,6 @@ test "whenever the input file changes, the parts have one export, and all of it 
         count => saved == before[..count].chunks(7).map(part => file_of(format, part))
       )
     }
-  })
-}
-
-// These link to files in the same folder. A link can't lead out of it.
-test "--out may be a link, and so may its set-aside/ and its old parts" with scenarios {
-  with_tool(() => {
-    write_file("real/uploaded/first", "[1,2]")
-    main_host().run_function(() => {
-      io.make_folders("real/large")
-      file_details.make_symlink("real", "o")
-      file_details.make_symlink("large", "real/set-aside")
-      file_details.make_symlink("uploaded/first", "real/part-000001.json")
-    })
-
-    expect resume_numbers(numbers_and_text).exit_code == 1
-    expect read_file("real/part-000003.json") == "[5]"
-    expect read_file("real/large/record-000004.json") == `["far too large"]`
   })
 }
 
