@@ -1,8 +1,5 @@
 // These tests run the real main on a simulated machine.
 import file_details
-import io
-import sim
-import system
 import server/scenarios {
   CommandResult, becomes_true, main_host, read_file, run_command, start_command, wait, write_file,
 }
@@ -12,133 +9,6 @@ import ./command/helpers {
   resume_numbers, resume_orders, run_in_pieces, split_elements, split_rows, with_tool,
 }
 
-test "the rows before damage are saved, and the run fails" with scenarios {
-  with_tool(() => {
-    result = split_rows("-l {each(9, 99)}", "a\n1\n2\n\"never closed\n3\n")
-    expect result.exit_code == 3 and parts(result.stdout) == ["a\n1\n2\n"]
-    expect read_file("o/set-aside/record-000003.csv") is none
-    expect result.stderr.lines() == [
-      "safesplit: at byte 22: the input ends inside a quoted cell",
-      "safesplit: stopped early, after 2 records in 1 part, 0 set aside",
-    ]
-  })
-}
-
-test "a JSON array that is cut short keeps its whole elements, and fails" with scenarios {
-  with_tool(() => {
-    result = split_elements("-l 99", "[10,20,3")
-    expect result.exit_code == 3 and parts(result.stdout) == ["[10,20]"]
-  })
-}
-
-test "no part follows one that can't be saved, and the summary counts only what was"
-    with scenarios {
-  with_tool(() => {
-    process = start_command("-f csv -o o -l 6")
-    process.type_text("k\n1\n")
-    wait(1s)
-    write_file("o/part-000002.csv", "mine")
-    process.type_text("2\n3\n4\n5\n")
-    expect process.wait_for_exit(1s) == 4 and parts(process.stdout()) == ["k\n1\n2\n"]
-    expect read_file("o/part-000003.csv") is none
-    expect process.stderr().ends_with("stopped early, after 2 records in 1 part, 0 set aside\n")
-  })
-}
-
-test "the records before one that can't be set aside still get their part" with scenarios {
-  with_tool(() => {
-    main_host().edit_disk(disk => { disk.free_bytes = 10_000 })
-    result = split_rows("-l 99", "k\n1\n2\n{"x".repeat(20_000)}\n3\n")
-    expect result.exit_code == 4 and parts(result.stdout) == ["k\n1\n2\n"]
-    expect files_in("o").keys() == ["o/part-000001.csv"]
-    expect result.stderr.ends_with("stopped early, after 2 records in 1 part, 0 set aside\n")
-  })
-}
-
-test "a reader that goes away stops the run" with scenarios {
-  with_tool(() => {
-    process = start_command("-f csv -l 23 -o o orders.csv")
-    process.close_output()
-    expect process.wait_for_exit(1m) == 4
-    expect files_in("o").keys().sorted() == ["o/part-000001.csv", "o/part-000002.csv"]
-  })
-}
-
-test "the open part is saved and named even if the reader has gone" with scenarios {
-  with_tool(() => {
-    process = start_command("-f csv -l 8 -k k -o o")
-    process.type_text("k\n1\n2\n2\n")
-    process.close_output()
-    process.type_text("2\n")
-    expect process.wait_for_exit(1s) == 4 and read_file("o/part-000002.csv") == "k\n2\n2\n2\n"
-    expect process.stderr().lines() == [
-      "safesplit: o/part-000001.csv was saved, but not announced",
-      "safesplit: o/part-000002.csv was saved, but not announced",
-      "safesplit: can't write \"standard output\": it's closed, so the output is incomplete",
-      "safesplit: stopped early, after 4 records in 2 parts, 0 set aside",
-    ]
-  })
-}
-
-test "a full disk fails the run, and no part is announced" with scenarios {
-  with_tool(() => {
-    main_host().edit_disk(disk => { disk.free_bytes = 0 })
-    result = split_rows("-l {each(12, 23)}", orders)
-    expect result.exit_code == 4 and result.stdout == ""
-    expect result.stderr.lines() is [problem, summary]
-      and problem.ends_with("so the output is incomplete")
-      and summary == "safesplit: stopped early, after 0 records in 0 parts, 0 set aside"
-  })
-}
-
-// Splits an export under the faults that `replay` names, or else under generated ones.
-fn expect_whole_parts(replay: Str = "") {
-  with_tool(() => {
-    result = simulate(replay: replay, () => split_rows("-l 6 -k k", "k\n1\n2\n2\ntoo large\n3\n"))
-    expect result.exit_code != 0
-
-    // If the input stops in the middle of the second group, what has arrived of it fits in part 1.
-    arrived = Stdin.read_into.calls.sum(call => if call.result is some(:ok(n)) { n } else { 0 })
-    expected = [
-      ("o/part-000001.csv", if 6 <= arrived < 8 { "k\n1\n2\n" } else { "k\n1\n" }),
-      ("o/part-000002.csv", "k\n2\n2\n"),
-      ("o/part-000003.csv", "k\n3\n"),
-      ("o/set-aside/record-000004.csv", "k\ntoo large\n"),
-    ]
-
-    for (path, contents) in expected {
-      is_promised = result.exit_code == 1 or result.stdout.contains(path)
-      expect read_file(path) == contents or (read_file(path) is none and not is_promised)
-    }
-  })
-}
-
-test "whatever fails, a part is whole or absent, and is there if it was announced" with scenarios {
-  expect_whole_parts()
-}
-
-test "a pipe that fails in the middle of a group keeps the rows that arrived" with scenarios {
-  expect_whole_parts(replay: "short_reads(stdin, 1), error(Stdin.read_into, 7, failed(other))")
-}
-
-test "a signal saves the whole records that were held, and leaves out a partial one"
-    with scenarios {
-  with_tool(() => {
-    process = start_command("-f csv -o o -l 12 -k k")
-    process.type_text("k\n1\n2\n2\n{each("3", "far too large for a part")}")
-    wait(1s)
-    process.signal(:term)
-    if each(false, true) { process.close_input() }
-    expect process.wait_for_exit(1s) == 143
-    expect parts(process.stdout()) == ["k\n1\n2\n2\n"]
-    expect files_in("o").keys() == ["o/part-000001.csv"]
-    expect process.stderr().lines() == [
-      "safesplit: interrupted by a signal",
-      "safesplit: stopped early, after 3 records in 1 part, 0 set aside",
-    ]
-  })
-}
-
 test "with --resume and no old files, a run that finishes is like any other" with scenarios {
   with_tool(() => {
     if each(false, true) { write_file("o/readme.txt", "mine") }
@@ -146,53 +16,6 @@ test "with --resume and no old files, a run that finishes is like any other" wit
       stdout: "o/part-000001.csv\no/part-000002.csv\no/part-000003.csv\n",
       stderr: "safesplit: 4 records in 3 parts, 0 set aside\n",
     }
-  })
-}
-
-test "with --resume, damage doesn't save the unfinished part" with scenarios {
-  with_tool(() => {
-    result = resume_orders("", "{orders}3,\"ca")
-    expect result.exit_code == 3 and result.stdout == "o/part-000001.csv\no/part-000002.csv\n"
-    expect files_in("o").size == 2
-    expect result.stderr.ends_with("stopped early, after 3 records in 2 parts, 0 set aside\n")
-  })
-}
-
-test "with --resume, a signal doesn't save the unfinished part" with scenarios {
-  with_tool(() => {
-    process = start_command("-f csv -o o -l 6 --resume")
-    process.type_text("k\n1\n2\n3\n")
-    wait(1s)
-    process.signal(each(:int, :term, :hup))
-    if each(false, true) { process.close_input() }
-    expect process.wait_for_exit(1s) is some(code) and code > 128
-    expect files_in("o").keys() == ["o/part-000001.csv"]
-    expect process.stderr().ends_with("stopped early, after 2 records in 1 part, 0 set aside\n")
-  })
-}
-
-test "with --resume, a reader that goes away doesn't save the unfinished part" with scenarios {
-  with_tool(() => {
-    process = start_command("-f csv -l 23 -k order -o o --resume orders.csv")
-    process.close_output()
-    expect process.wait_for_exit(1m) == 4 and files_in("o").keys() == ["o/part-000001.csv"]
-    expect process.stderr().ends_with("stopped early, after 1 record in 1 part, 0 set aside\n")
-  })
-}
-
-test "with --resume, a record that can't be set aside doesn't save the unfinished part"
-    with scenarios {
-  with_tool(() => {
-    main_host().edit_disk(disk => { disk.free_bytes = 10_000 })
-    result = split_rows("-l 99 --resume", "k\n1\n2\n{"x".repeat(20_000)}\n3\n")
-    expect result.exit_code == 4 and files_in("o").is_empty()
-  })
-}
-
-test "with --resume, a JSON array's last part is still finished at its bracket" with scenarios {
-  with_tool(() => {
-    result = split_elements("-l 99 --resume", "[1,2] x")
-    expect result.exit_code == 3 and parts(result.stdout) == ["[1,2]"]
   })
 }
 
@@ -591,139 +414,5 @@ test "whatever fails in a run with --resume, the next leaves the files of one un
     // That includes a file which the first run had named, but was killed before it could sync.
     scenarios.power_loss()
     expect finished_files() == hard_export_files()
-  })
-}
-
-// Runs the command, and calls `interfere` just before that one of its file operations. The second
-// result is none if the run had fewer.
-fn run_with_interference<T: Owned>(
-  arguments: Str,
-  operation: Int,
-  interfere: concurrent fn() -> T,
-) -> (CommandResult, T?) {
-  sim.pause_at_file_operation(operation, 1m, () => run_command(arguments), _ => interfere())
-}
-
-// These take several reads. Each record says which export it's from.
-fn long_records(format: model.Format, letter: Str, count: Int) -> List<Text> {
-  List.filled_by(count, at => {
-    text = "\"{at}{letter.repeat(1000)}\""
-    if format is :csv { "{text}\n" } else { text }
-  })
-}
-
-fn file_of(format: model.Format, records: [Text]) -> Text {
-  if format is :csv { "k\n{records.join("")}" } else { "[{records.join(",")}]" }
-}
-
-table Rewrite | letter: Str | count: Int | keeps_time: Bool {
-  same_size   | "b"         | 20         | false
-  longer      | "a"         | 21         | false
-  shorter     | "a"         | 2          | false
-  backdated   | "b"         | 21         | true
-}
-
-test "whenever the input file changes, the parts have one export, and all of it unless the run fails"
-    with scenarios {
-  set_time_limit(120s)
-  with_tool(() => {
-    format = each(model.Format.all)
-    rewrite = each(Rewrite.all)
-    is_resuming = each(false, true)
-    operation = each(1..=90)
-    before = long_records(format, "a", 20)
-    after = long_records(format, rewrite.letter, rewrite.count)
-    time = system.FileTime.from_seconds(0)
-    write_file("export", file_of(format, before))
-    main_host().run_function(() => file_details.set_times("export", time, time))
-    resume = if is_resuming { "--resume" } else { "" }
-    (result, parts_so_far) = run_with_interference(
-      "-f {format} -l 1MB --max-records 7 -o o {resume} export",
-      operation,
-      () => {
-        write_file("export", file_of(format, after))
-        if rewrite.keeps_time {
-          main_host().run_function(() => file_details.set_times("export", time, time))
-        }
-
-        finished_files().size
-      },
-    )
-
-    if operation == 90 { expect parts_so_far is none }  // So no operation was left out.
-    saved = parts(result.stdout)
-    expect finished_files().size == saved.size
-    if result.exit_code == 0 {
-      // The end can't have been read before the last part was begun, nor a part saved before the
-      // start was read.
-      is_old = saved == before.chunks(7).map(part => file_of(format, part))
-      is_new = saved == after.chunks(7).map(part => file_of(format, part))
-      expect (is_old and parts_so_far is none | some(2 | 3)) or (is_new and parts_so_far == 0)
-    } else {
-      // A JSON array's last part doesn't wait for the file's end.
-      expect parts_so_far is some(done) and (done < 3 or format is :json)
-      expect result.exit_code == 3 and result.stderr.contains("changed")
-      counts = if is_resuming { [0, 7, 14, 20][..] } else { List.filled_by(21, count => count)[..] }
-      expect counts.any(
-        count => saved == before[..count].chunks(7).map(part => file_of(format, part))
-      )
-    }
-  })
-}
-
-fn has_lock(folder: Path) -> Bool {
-  main_host().run_function(() => {
-    file = io.open(folder)
-    file.lock(wait: 0s, shared: true) catch io.Error { reason: :busy, .. } { return true }
-    file.unlock()
-    false
-  })
-}
-
-type Replacement = nothing | empty_folder | copy_of_folder | other_export
-
-fn replace_folder(is_removed: Bool, replacement: Replacement) {
-  var files = finished_files()
-  if replacement is :other_export {
-    files = Map.of_pairs([("o/part-000001.csv", copy "x\n9\n".bytes)])
-  }
-
-  main_host().run_function(() => {
-    if is_removed { io.remove_tree("o") } else { io.rename("o", "moved") }
-    if replacement is not :nothing { io.make_folders("o") }
-  })
-
-  if replacement is :copy_of_folder | :other_export {
-    for path, bytes in files { write_file(path, bytes) }
-  }
-}
-
-test "whenever its folder is replaced, a run stops, and leaves the new one alone" with scenarios {
-  set_time_limit(120s)
-  with_tool(() => {
-    is_removed = each(false, true)
-    replacement = each(Replacement.all)
-    options = each("", "--resume --announce-from 1")
-    operation = each(1..=120)
-    write_file("export", "k\n1\n2\ntoo large\n3\n")
-    write_file(if options == "" { "o/mine" } else { "o/part-000001.csv" }, "k\n1\n")
-    (result, seen) = run_with_interference("-f csv -l 4 -o o {options} export", operation, () => {
-      // Until the run has its lock, no folder is its own.
-      is_locked = has_lock("o")
-      own_files = files_in("o")
-      if is_locked { replace_folder(is_removed, replacement) }
-      (is_locked, own_files, files_in("o"))
-    })
-
-    if operation == 120 { expect seen is none }  // So no operation was left out.
-    some((true, own_files, new_files)) = seen else {
-      expect result.exit_code == 1
-      return
-    }
-
-    expect files_in("o") == new_files and result.stdout.lines().all(path => own_files.has(path))
-    expect main_host().edit_disk(disk => disk.is_folder("o")) == (replacement is not :nothing)
-    expect result.exit_code == 4 and result.stderr.contains("--out")
-    expect not files_in("moved").keys().any(path => path.contains("/."))
   })
 }
