@@ -7,8 +7,8 @@ import server/scenarios {
   check_concurrent, main_host, read_file, run_command, start_command, wait, write_file,
 }
 import ./helpers {
-  failure, files_in, numbers_and_text, orders, parts, resume_numbers, split_elements, split_rows,
-  with_tool,
+  failure, files_in, has_created_nothing, numbers_and_text, orders, parts, resume_numbers,
+  split_elements, split_rows, with_tool,
 }
 
 // The last of these would stand for an LF, if it were taken for an escaped byte.
@@ -36,7 +36,7 @@ test "an --out with a line break is refused, and nothing is created" with scenar
   with_tool(() => {
     result = run_command("--format csv --limit 100 --out 'x{each("\n", "\r")}y'", "id\n1\n")
     expect result.exit_code == 2 and result.stdout == "" and result.stderr.contains("--out")
-    expect main_host().edit_disk(disk => disk.files.keys()) == ["orders.csv"]
+    expect has_created_nothing()
   })
 }
 

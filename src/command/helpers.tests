@@ -1,4 +1,5 @@
 // What the tests in this folder share. They run the real main on a simulated machine.
+import io
 import server/scenarios { CommandResult, main_host, read_file, run_command, start_command, wait }
 import ../main
 import ../model
@@ -57,6 +58,12 @@ pub fn finished_files() -> model.Files {
   var files = files_in("o")
   files.retain((path, _) => not path.contains("/."))
   files
+}
+
+// That includes an empty folder. Every simulated machine starts with data/.
+pub fn has_created_nothing() -> Bool {
+  main_host().edit_disk(disk => disk.files.keys()) == ["orders.csv"]
+    and main_host().run_function(() => io.list_names(".")) == ["data", "orders.csv"]
 }
 
 pub fn failure(exit_code: Int, message: Str) -> CommandResult {

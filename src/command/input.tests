@@ -1,6 +1,6 @@
 // The encodings that can be read, and the exports and options that are refused.
 import system
-import server/scenarios { run_command }
+import server/scenarios { CommandResult, run_command }
 import ../model
 import ./helpers { failure, files_in, orders, split_elements, split_rows, widened, with_tool }
 
@@ -48,7 +48,8 @@ test "options and inputs that can't be used" with scenarios {
 
 test "an empty JSON array, and options that JSON can't use" with scenarios {
   with_tool(() => {
-    expect split_elements("-l 3", "\u{feff}[]\n") == failure(0, "0 records in 0 parts, 0 set aside")
+    expect split_elements("-l 3", "\u{feff}[]\n")
+      == CommandResult { stderr: "safesplit: 0 records in 0 parts, 0 set aside\n" }
     expect split_elements("-l 2", "[1]")
       == failure(2, "the brackets leave no room for an element under --limit")
     expect split_elements("-l 9 -s tab", "[1]").stderr.contains("only for --format csv")

@@ -1,7 +1,8 @@
 // --max-records caps the records in a part, whether it's new or old.
-import server/scenarios { CommandResult, becomes_true, main_host, start_command, write_file }
+import server/scenarios { CommandResult, becomes_true, start_command, write_file }
 import ./helpers {
-  files_in, mismatch, numbers_and_text, orders, parts, split_elements, split_rows, with_tool,
+  files_in, has_created_nothing, mismatch, numbers_and_text, orders, parts, split_elements,
+  split_rows, with_tool,
 }
 
 const five_items = "id,item\n1,pen\n2,ink\n3,nib\n4,pad\n5,cap\n"
@@ -97,7 +98,7 @@ test "--max-records needs a whole number from 1 up, or else nothing is created" 
     result = split_rows("--limit 1000 --max-records {value}", five_items)
     expect result.exit_code == 2 and result.stdout == ""
     expect result.stderr.lines()[0].contains("--max-records")
-    expect main_host().edit_disk(disk => disk.files.keys()) == ["orders.csv"]
+    expect has_created_nothing()
   })
 }
 

@@ -1,8 +1,8 @@
 // A CSV header is refused if it calls for --separator, or is Excel's sep= line.
-import server/scenarios { CommandResult, main_host, run_command }
+import server/scenarios { CommandResult, run_command }
 import ../model
 import ./helpers {
-  PieceSize, failure, files_in, parts, run_in_pieces, split_rows, widened, with_tool,
+  PieceSize, failure, has_created_nothing, parts, run_in_pieces, split_rows, widened, with_tool,
 }
 
 fn separator_refusal(character: Str) -> CommandResult {
@@ -76,7 +76,7 @@ test "a semicolon export is refused, unless --separator says what it is" with sc
   with_tool(() => {
     input = "id;address\n1;\"1 Main St\nTown\"\n2;\"2 High St\nCity\"\n"
     expect split_rows("--limit 45", input) == separator_refusal("a semicolon (;)")
-    expect files_in("o").is_empty()
+    expect has_created_nothing()
     expect parts(split_rows("--limit 45 --separator ';'", input).stdout)
       == ["id;address\n1;\"1 Main St\nTown\"\n", "id;address\n2;\"2 High St\nCity\"\n"]
   })
@@ -111,7 +111,7 @@ test "without --separator, an export is split only if its header has no other ou
     input = "{header}\n1;2\t3|4\n"
     result = run_in_pieces("-f csv -l 1MB -o o", input, piece_size)
     if outside.first_where(each => each is not :comma) is some(first) {
-      expect result == separator_refusal(first.words) and files_in("o").is_empty()
+      expect result == separator_refusal(first.words) and has_created_nothing()
     } else {
       expect result.exit_code == 0 and parts(result.stdout) == [input]
     }
@@ -150,7 +150,7 @@ test "Excel's sep= line is refused, ahead of the separator and --key" with scena
     )
 
     expect split_rows(options, input) == sep_line_refusal()
-    expect not main_host().edit_disk(disk => disk.is_folder("o"))
+    expect has_created_nothing()
   })
 }
 
@@ -165,7 +165,7 @@ test "no export with a sep= line for its header is split, whatever the options" 
   with_tool(() => {
     options = "-l {limit} {separator?.option else ""} {if has_key { "-k id" } else { "" }}"
     expect run_in_pieces("-f csv -o o {options}", line.export(), piece_size) == sep_line_refusal()
-    expect not main_host().edit_disk(disk => disk.is_folder("o"))
+    expect has_created_nothing()
   })
 }
 
