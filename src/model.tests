@@ -1,5 +1,5 @@
-// A slow model of a whole run, which main.tests compares the command with. It starts from the
-// records, so it never has to find them, and it shares no code with the program.
+// A slow model of a whole run, which command/against_model.tests compares the command with. It
+// starts from the records, so it never has to find them, and it shares no code with the program.
 
 pub type Format = csv | json
 
@@ -49,11 +49,15 @@ pub data Case {
   is_header_quoted: Bool = false,
 }
 
+// A refusal is a run's only message, and a summary ends its last one.
+pub type Outcome = refusal(Text) | summary(Text)
+
 pub data Expected {
   exit_code: Int,
   stdout: Text,
-  summary: Text,
-  cut_short_warnings: List<Text> = [],
+  outcome: Outcome,
+  missing_ending_warning: Text? = none,
+  has_header_only_warning: Bool = false,
   resuming_lines: List<Text> = [],  // The count of old files, and the warning of a divided group.
   files: Files,
 }
@@ -63,7 +67,7 @@ pub fn separator_message(character: Str) -> Text {
   "the header has {character} outside quotes, so {advice}"
 }
 
-pub fn cut_short_warning(record_number: Int) -> Text {
+pub fn missing_ending_warning(record_number: Int) -> Text {
   "safesplit: record {record_number} has no line ending, so the export may have been cut short"
 }
 
@@ -113,23 +117,35 @@ pub fn Case.input(self) -> Text {
   }
 }
 
-pub fn Case.expected(self, resume: Resume? = none) -> Expected {
-  files = resume?.old_files else Map()
-  var expected = Expected { exit_code: 2, stdout: "", summary: "under --limit", files }
+fn Case.refusal(self) -> Text? {
   if @format is :csv and not @has_separator_option and @separator is not :comma {
-    return Expected { ..expected, summary: separator_message(@separator.words) }
+    return separator_message(@separator.words)
   }
 
-  if @room < 1 { return expected }
+  if @room >= 1 { return none }
+  match @format {
+    :csv => "the header leaves no room for a row under --limit"
+    :json => "the brackets leave no room for an element under --limit"
+  }
+}
+
+pub fn Case.expected(self, resume: Resume? = none) -> Expected {
+  files = resume?.old_files else Map()
+  if @refusal() is some(message) {
+    return Expected { exit_code: 2, stdout: "", outcome: :refusal(message), files }
+  }
 
   records = @records()
-  earlier = @read_old(expected.files) else panic("the old files have to match")
+  earlier = @read_old(files) else panic("the old files have to match")
   var new_parts = @parts(records[earlier.last_in_part..])
 
   // Text after a JSON array comes too late to leave a part unfinished.
   stops_early = @ending is :unclosed_quote or (@ending is :stray_text and @format is :csv)
   if resume is not none and stops_early { _ = new_parts.pop() }
   parts = earlier.parts + new_parts
+  aside = records.count(record => not @fits([record]))
+  exit_code = if @ending is :unclosed_quote | :stray_text { 3 } else { min(aside, 1) }
+  var expected = Expected { exit_code, stdout: "", outcome: :summary(summary(parts, aside)), files }
   for at, part in parts {
     path = @part_path(at + 1)
     expected.files[path] = @file(part).bytes
@@ -159,16 +175,10 @@ pub fn Case.expected(self, resume: Resume? = none) -> Expected {
   }
 
   if @format is :csv and records.last() is some(last) and not last.text.ends_with("\n") {
-    expected.cut_short_warnings.push(cut_short_warning(records.size))
+    expected.missing_ending_warning = missing_ending_warning(records.size)
   }
 
-  aside = records.count(record => not @fits([record]))
-  expected.summary = summary(parts, aside)
-  expected.exit_code = if @ending is :unclosed_quote | :stray_text { 3 } else { min(aside, 1) }
-  if @format is :csv and records.is_empty() and expected.exit_code == 0 {
-    expected.cut_short_warnings.push(header_only_warning)
-  }
-
+  expected.has_header_only_warning = @format is :csv and records.is_empty() and exit_code == 0
   expected
 }
 
@@ -177,7 +187,7 @@ fn summary(parts: [List<Record>], set_aside_count: Int) -> Text {
   "{records} in {parts.size.with_noun("part", "parts")}, {set_aside_count} set aside"
 }
 
-pub fn Case.is_accepted(self) -> Bool { @expected().exit_code != 2 }
+pub fn Case.is_accepted(self) -> Bool { @refusal() is none }
 
 pub fn Case.matches(self, files: Files) -> Bool { @read_old(files) is not none }
 

@@ -1,7 +1,20 @@
 // The whole command is compared with the slow model, on generated exports and options.
 import server/scenarios { run_command, write_file }
 import ../model
-import ./helpers { PieceSize, files_in, run_in_pieces, with_tool }
+import ./helpers { PieceSize, files_in, lines_with, run_in_pieces, with_tool }
+
+fn expect_messages(stderr: Str, expected: model.Expected) {
+  match expected.outcome {
+    :refusal(message) => expect stderr == "safesplit: {message}\n"
+    :summary(counts) => expect stderr.ends_with(" {counts}\n")
+  }
+
+  var warnings = List<Text>()
+  if expected.missing_ending_warning is some(warning) { warnings.push(warning) }
+  if expected.has_header_only_warning { warnings.push(model.header_only_warning) }
+  expect lines_with(stderr, ["cut short"]) == warnings
+  expect lines_with(stderr, ["resuming", "continues"]) == expected.resuming_lines
+}
 
 // With no piece size, the export is a file.
 fn expect_same_as_model(case: model.Case, piece_size: PieceSize?, resume: model.Resume? = none) {
@@ -30,13 +43,7 @@ fn expect_same_as_model(case: model.Case, piece_size: PieceSize?, resume: model.
     expected = case.expected(resume)
     expect files_in("o") == expected.files and result.stdout == expected.stdout
     expect result.exit_code == expected.exit_code
-    expect result.stderr.ends_with(" {expected.summary}\n")
-    expect result.stderr.lines().filter(line => line.contains("cut short")).map(line => copy line)
-      == expected.cut_short_warnings
-    expect result.stderr.lines()
-        .filter(line => line.contains("resuming") or line.contains("continues"))
-        .map(line => copy line)
-      == expected.resuming_lines
+    expect_messages(result.stderr, expected)
   })
 }
 

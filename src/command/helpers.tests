@@ -66,6 +66,11 @@ pub fn has_created_nothing() -> Bool {
     and main_host().run_function(() => io.list_names(".")) == ["data", "orders.csv"]
 }
 
+// Returns the lines that have any of the phrases.
+pub fn lines_with(text: Str, phrases: [Str]) -> List<Text> {
+  text.lines().filter(line => phrases.any(phrase => line.contains(phrase))).map(line => copy line)
+}
+
 pub fn failure(exit_code: Int, message: Str) -> CommandResult {
   CommandResult { exit_code, stderr: "safesplit: {message}\n" }
 }

@@ -144,7 +144,7 @@ test "an old set-aside row is compared to its last byte, and gets its warning" w
     _ = split_rows("-l 9", "k\n{row}1")
     expect split_rows("-l 9 --resume", "k\n{row}{each("2", "", "1\n")}").exit_code == 2
     expect split_rows("-l 9 --resume", "k\n{row}1").stderr.lines() == [
-      model.cut_short_warning(1),
+      model.missing_ending_warning(1),
       "safesplit: resuming after 0 records in 0 parts, 1 set aside",
       "safesplit: 0 records in 0 parts, 1 set aside",
     ]

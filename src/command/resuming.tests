@@ -4,13 +4,11 @@ import server/scenarios {
 }
 import ../model
 import ./helpers {
-  failure, files_in, finished_files, mismatch, more_orders, numbers_and_text, orders, parts,
-  resume_numbers, resume_orders, split_rows, with_tool,
+  failure, files_in, finished_files, lines_with, mismatch, more_orders, numbers_and_text, orders,
+  parts, resume_numbers, resume_orders, split_rows, with_tool,
 }
 
-fn group_warnings(stderr: Str) -> List<Text> {
-  stderr.lines().filter(line => line.contains("continues")).map(line => copy line)
-}
+fn group_warnings(stderr: Str) -> List<Text> { lines_with(stderr, ["continues"]) }
 
 // A run ends that way once it has been given some of the export.
 data Stop { input_percent: Percent, cause: StopCause }

@@ -29,7 +29,7 @@ test "a last row with no line ending gets its warning if it's set aside" with sc
     result = run_in_pieces("-f csv -l 6 -o o", "k\n1\ntoo large", each(1, 64))
     expect result.exit_code == 1 and read_file("o/set-aside/record-000002.csv") == "k\ntoo large"
     expect result.stderr.lines() == [
-      model.cut_short_warning(2),
+      model.missing_ending_warning(2),
       "safesplit: record 2 is too large for any part, so it's in o/set-aside/record-000002.csv",
       "safesplit: 1 record in 1 part, 1 set aside",
     ]
@@ -43,7 +43,7 @@ test "a last row with no line ending gets its warning even if the reader has gon
     process.type_text("k\n1\n2")
     process.close_input()
     expect process.wait_for_exit(1s) == 4
-    expect process.stderr().lines().first() == model.cut_short_warning(2)
+    expect process.stderr().lines().first() == model.missing_ending_warning(2)
   })
 }
 
@@ -53,7 +53,7 @@ test "whatever fails, a last row isn't saved without its line ending unless I'm 
     last_row = each("9", "too large 9")
     result = simulate(() => split_rows("-l 6", "k\n1\n2\n{last_row}"))
     if files_in("o").any((path, bytes) => not path.contains("/.") and not bytes.ends_with("\n")) {
-      expect result.stderr.contains(model.cut_short_warning(3))
+      expect result.stderr.contains(model.missing_ending_warning(3))
     }
   })
 }
@@ -71,7 +71,7 @@ test "old records get their warnings too, and positions count from the export's 
     write_file("o/part-000001.csv", "v,k\n1,a\n2\n3,b")
     expect split_rows("-l 99 -k k --resume", "v,k\n1,a\n2\n3,b").stderr.lines() == [
       "safesplit: record 2 is the first with no --key field, and such records stand alone",
-      model.cut_short_warning(3),
+      model.missing_ending_warning(3),
       "safesplit: resuming after 3 records in 1 part, 0 set aside",
       "safesplit: 3 records in 1 part, 0 set aside",
     ]
