@@ -1,14 +1,13 @@
 #!/usr/bin/env python3
 """Changes the files that $PROGRAM is using, in the middle of its run."""
-import contextlib
 import os
 import shutil
 import signal
 import subprocess
-import time
 from pathlib import Path
 
-PROGRAM = os.environ["PROGRAM"]
+from helpers import PROGRAM, full_pipe, read_folder, wait_for
+
 HEADER = b"id,version\n"
 CAP = 100
 
@@ -19,21 +18,6 @@ def make_export(version, numbers=range(20_000)):
 
 OLD = HEADER + make_export(b"old")
 NEW = HEADER + make_export(b"new")
-
-
-def wait_for(path):
-    while not path.exists():
-        time.sleep(0.01)
-
-
-def full_pipe():
-    reader, writer = os.pipe()
-    os.set_blocking(writer, False)
-    with contextlib.suppress(BlockingIOError):
-        while True:
-            os.write(writer, b"\n")
-    os.set_blocking(writer, True)
-    return open(reader, "rb"), open(writer, "wb")
 
 
 def write_again(path):
@@ -112,10 +96,6 @@ def start_on_pipe(command):
     run.stdin.write(b"a,b\n1,2\n3,4\n")
     assert run.stdout.readline().endswith(b"/part-000001.csv\n")
     return run
-
-
-def read_folder(folder):
-    return {path.name: path.read_bytes() for path in folder.iterdir()}
 
 
 def check_replaced_folder(take_away, options):

@@ -1,18 +1,16 @@
 #!/usr/bin/env python3
 """Pipes large exports through $PROGRAM, and checks the rules with Python's own readers."""
-import contextlib
 import csv
 import io
 import itertools
 import json
-import os
 import random
 import signal
 import subprocess
-import time
 from pathlib import Path
 
-PROGRAM = os.environ["PROGRAM"]
+from helpers import PROGRAM, full_pipe, read_folder, wait_for
+
 LIMIT = 100_000
 csv.field_size_limit(1 << 30)
 
@@ -69,7 +67,7 @@ def check_rules(name, write, read, records, max_records=None):
 
     aside = {r["id"]: r for r in records if len(write([r])) > LIMIT}
     assert kept == [r for r in records if r["id"] not in aside]
-    assert {path.name: path.read_bytes() for path in Path(out, "set-aside").iterdir()} == {
+    assert read_folder(Path(out, "set-aside")) == {
         f"record-{int(number):06}.{name}": write([r]) for number, r in aside.items()
     }
 
@@ -82,10 +80,9 @@ def check_rules(name, write, read, records, max_records=None):
     assert divided and aside, "the export should have both hard cases"
 
 
-def read_folder(name):
+def finished_files(name):
     """Leaves out the hidden files that a killed run leaves behind."""
-    files = (path for path in Path(name).rglob("[!.]*") if path.is_file())
-    return {path.relative_to(name): path.read_bytes() for path in files}
+    return read_folder(name, "[!.]*")
 
 
 def check_resuming(name, write, records):
@@ -100,14 +97,14 @@ def check_resuming(name, write, records):
             run.send_signal(stop)
             assert run.wait() == -stop
 
-    stopped = read_folder(out)
+    stopped = finished_files(out)
     changed = export.replace(b"5007", b"5008")
     run = subprocess.run(command + ["--announce-from", "1"], input=changed, capture_output=True)
-    assert run.returncode == 2 and not run.stdout and read_folder(out) == stopped, run.stderr
+    assert run.returncode == 2 and not run.stdout and finished_files(out) == stopped, run.stderr
 
     run = subprocess.run(command + ["--announce-from", "4"], input=export, capture_output=True)
     assert run.returncode == 1 and b"resuming after" in run.stderr, run.stderr
-    assert read_folder(out) == read_folder(name)
+    assert finished_files(out) == finished_files(name)
     assert run.stdout.decode().splitlines() == sorted(map(str, Path(out).glob("part-*")))[3:]
 
 
@@ -124,16 +121,6 @@ def check_open_pipe():
         assert Path("live/part-000002.json").read_text() == "[3]"
 
 
-def full_pipe():
-    reader, writer = os.pipe()
-    os.set_blocking(writer, False)
-    with contextlib.suppress(BlockingIOError):
-        while True:
-            os.write(writer, b"\n")
-    os.set_blocking(writer, True)
-    return open(reader, "rb"), open(writer, "wb")
-
-
 def check_signal_behind_slow_uploader(out, does_uploader_die):
     """Ctrl-C ends the uploader too, but a signal for this process alone doesn't."""
     uploader, stdout = full_pipe()
@@ -142,8 +129,7 @@ def check_signal_behind_slow_uploader(out, does_uploader_die):
     with uploader, stdout, subprocess.Popen(command, **pipes) as run:
         run.stdin.write(b"[1,2,3,4")
         run.stdin.flush()
-        while not Path(out, "part-000001.json").exists():
-            time.sleep(0.01)
+        wait_for(Path(out, "part-000001.json"))
         run.send_signal(signal.SIGTERM)
         if does_uploader_die:
             uploader.close()
