@@ -89,10 +89,10 @@ def check_input_file(given_as):
         assert code == 0 and HEADER + rows == OLD, (change, given_as, messages)
 
 
-def start_on_pipe(command):
+def start_on_pipe(command, cwd=None):
     """Returns once the run has announced its first part, and holds a record for its second."""
     pipes = {"stdin": subprocess.PIPE, "stdout": subprocess.PIPE, "stderr": subprocess.PIPE}
-    run = subprocess.Popen(command, bufsize=0, **pipes)
+    run = subprocess.Popen(command, bufsize=0, cwd=cwd, **pipes)
     run.stdin.write(b"a,b\n1,2\n3,4\n")
     assert run.stdout.readline().endswith(b"/part-000001.csv\n")
     return run
@@ -108,6 +108,16 @@ def check_replaced_folder(take_away, options):
 
     assert first.returncode == 4 and b"--out" in messages and not announced, messages
     assert read_folder(out) == {"part-000001.csv": b"x,y\n8,9\n"}
+
+
+def check_removed_working_folder():
+    out = Path("working")
+    out.mkdir()
+    with start_on_pipe([PROGRAM, "-f", "csv", "-l", "8", "-o", "."], cwd=out) as run:
+        shutil.rmtree(out)
+        announced, messages = run.communicate(b"5,6\n")
+
+    assert run.returncode == 4 and b"incomplete" in messages and not announced, messages
 
 
 def check_uploaded_parts_are_removed():
@@ -127,4 +137,5 @@ check_input_file("rest-of-stdin")
 for take_away in shutil.rmtree, rename:
     for options in [], ["--resume"]:
         check_replaced_folder(take_away, options)
+check_removed_working_folder()
 check_uploaded_parts_are_removed()

@@ -86,6 +86,27 @@ test "a folder with an earlier run's output is refused, and left as it was" with
   })
 }
 
+test "a set-aside/ that isn't a folder is refused, though earlier parts are named first"
+    with scenarios {
+  with_tool(() => {
+    write_file("o/set-aside", "mine")
+    main_host().run_function(() => file_details.chmod("o/set-aside", each(0o644, 0o200)))
+    expect split_rows("-l 99", orders)
+      == failure(2, "the --out folder can't be used: \"o/set-aside\": it isn't a folder")
+    write_file("o/part-00000{each(1, 2)}.csv", orders)
+    expect split_rows("-l 99", orders)
+      == failure(2, "the --out folder has an earlier run's parts or set-aside records")
+  })
+}
+
+test "any file in set-aside/ keeps a run out of its folder" with scenarios {
+  with_tool(() => {
+    write_file("o/set-aside/{each("record-000001.csv", "record-000001.json", "x")}", "mine")
+    expect split_rows("-l 99", orders)
+      == failure(2, "the --out folder has an earlier run's parts or set-aside records")
+  })
+}
+
 test "the parts can go beside other files, such as the export" with scenarios {
   with_tool(() => {
     expect parts(run_command("-f csv -l 99 -o . orders.csv").stdout) == [orders]

@@ -35,6 +35,8 @@ test "options and inputs that can't be used" with scenarios {
     expect split_rows("-l 11", orders)
       == failure(2, "the header leaves no room for a row under --limit")
     expect split_rows("-l 99 -k id", orders) == failure(2, "the header has no column named id")
+    expect split_rows("-l 99 -k order", "Order,item\n1,pen\n")
+      == failure(2, "the header has no column named order")
     expect split_rows("-l 99 -k a", "a,a\n")
       == failure(2, "the header has more than one column named a")
     expect split_rows("-l 99", "") == failure(3, "at byte 0: the input is empty, with no header")
@@ -48,7 +50,7 @@ test "options and inputs that can't be used" with scenarios {
 
 test "an empty JSON array, and options that JSON can't use" with scenarios {
   with_tool(() => {
-    expect split_elements("-l 3", "\u{feff}[]\n")
+    expect split_elements("-l 3", each("\u{feff}[]\n", " [ ]\n"))
       == CommandResult { stderr: "safesplit: 0 records in 0 parts, 0 set aside\n" }
     expect split_elements("-l 2", "[1]")
       == failure(2, "the brackets leave no room for an element under --limit")

@@ -29,6 +29,22 @@ test "a byte-order mark is repeated and counted, and the separator can be chosen
   })
 }
 
+test "1KB is 1,000 bytes, which counts the brackets and the comma" with scenarios {
+  with_tool(() => {
+    (first, second) = ("\"{"a".repeat(497)}\"", "\"{"b".repeat(497)}\"")
+    result = split_elements("--limit 1KB", "[{first},{second}]")
+    expect result.exit_code == 0 and parts(result.stdout) == ["[{first}]", "[{second}]"]
+  })
+}
+
+test "JSON keys are compared by value, and an element with none stands alone" with scenarios {
+  with_tool(() => {
+    result = split_elements("--limit 19 --key k", `[7, {"k":1}, {"k":1.0}, {"k":2}]`)
+    expect result.exit_code == 0 and result.stderr.contains("--key")
+    expect parts(result.stdout) == ["[7]", `[{"k":1},{"k":1.0}]`, `[{"k":2}]`]
+  })
+}
+
 test "a row that is one byte too large is set aside, and its group stays together" with scenarios {
   with_tool(() => {
     result = split_rows("-l 12 -k k", "v,k\na,1\nb,2\n123456,2\nc,2\n12345,3\n")
@@ -39,6 +55,18 @@ test "a row that is one byte too large is set aside, and its group stays togethe
       "safesplit: record 3 is too large for any part, so it's in o/set-aside/record-000003.csv",
       "safesplit: 4 records in 3 parts, 1 set aside",
     ]
+  })
+}
+
+test "a row that is set aside gets the byte-order mark and the header too" with scenarios {
+  with_tool(() => {
+    header = "\u{feff}v\tk\r\n"
+    input = "{header}a\t1\r\nb\t2\r\n1234567\t2\r\nc\t2\r\nd\t3\r\n"
+    result = split_rows("--limit 18 --key k --separator tab", input)
+    expect result.exit_code == 1 and result.stderr.contains("record-000003.csv")
+    expect parts(result.stdout)
+      == ["{header}a\t1\r\n", "{header}b\t2\r\nc\t2\r\n", "{header}d\t3\r\n"]
+    expect read_file("o/set-aside/record-000003.csv") == "{header}1234567\t2\r\n"
   })
 }
 

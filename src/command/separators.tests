@@ -197,3 +197,13 @@ test "a header with more or less than a sep= line is split, and so is a row that
     expect parts(run_command("-f csv -l 99 -o p", input).stdout) == [input]
   })
 }
+
+test "a line with quotes around just the character is read as any other header" with scenarios {
+  with_tool(() => {
+    expect split_rows("--limit 99", "sep=\";\"\nid;v\n1;a\n")
+      == separator_refusal("a semicolon (;)")
+    result = split_rows("--limit 99", "sep=\",\"\nid,v\n1,a\n")
+    expect result.exit_code == 3 and result.stdout == ""
+    expect result.stderr.contains("the input ends inside a quoted cell")
+  })
+}

@@ -1,5 +1,5 @@
 // What is saved when a run stops early, with and without --resume.
-import server/scenarios { main_host, read_file, start_command, wait, write_file }
+import server/scenarios { main_host, read_file, run_command, start_command, wait, write_file }
 import ./helpers { files_in, orders, parts, resume_orders, split_elements, split_rows, with_tool }
 
 // Splits an export under the faults that `replay` names, or else under generated ones.
@@ -40,6 +40,10 @@ test "a JSON array that is cut short keeps its whole elements, and fails" with s
   with_tool(() => {
     result = split_elements("-l 99", "[10,20,3")
     expect result.exit_code == 3 and parts(result.stdout) == ["[10,20]"]
+
+    longer = run_command("-f json -l 7 -o p", "[10,20,30,4")
+    expect longer.exit_code == 3 and parts(longer.stdout) == ["[10,20]", "[30]"]
+    expect longer.stderr.contains("stopped early")
   })
 }
 
