@@ -10,6 +10,7 @@ import ./export { Export, InputError }
 import ./frame { Frame }
 import ./json_scanner { JsonScanner }
 import ./layout { Layout }
+import ./messages { say }
 import ./old_files { Mismatch }
 import ./options { Options }
 import ./out_folder
@@ -101,7 +102,7 @@ table Exit   | code: u8 {
 type Refusal { message: LogLine }
 
 fn report(exit: Exit, message: LogLine) -> Exit {
-  Log.line("safesplit: {message}")
+  say(message)
   exit
 }
 
@@ -252,7 +253,7 @@ fn split<S: Scanner>(edit records: Export<S>, take frame: Frame, options: Option
 
   has_records = splitter.output.part_count + splitter.output.set_aside_count > 0
   if options.format is :csv and not has_records {
-    Log.line("safesplit: the export has only a header, so it may have been cut short or not be CSV")
+    say("the export has only a header, so it may have been cut short or not be CSV")
   }
 
   exit: Exit = if splitter.output.set_aside_count > 0 { :set_aside } else { :success }

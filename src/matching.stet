@@ -32,7 +32,7 @@ fn Splitter.match_old_files<S: Scanner>(edit self, edit export: Export<S>) {
 
   // The old files were read by their paths, so they count only if the folder is still in place.
   @output.folder.check()
-  if not @output.old_files.is_empty() { Log.line("safesplit: resuming after {@output.summary()}") }
+  if not @output.old_files.is_empty() { say("resuming after {@output.summary()}") }
 }
 
 fn Splitter.match_part<S: Scanner>(edit self, edit export: Export<S>) {

@@ -1,4 +1,5 @@
 // Follows the group that the last old part ends with, to find out whether it goes on in a new part.
+import ./messages { say }
 
 pub type OldGroup =
   | open(key: List<u8>)             // Any records since have had its key, and were set aside.
@@ -18,5 +19,5 @@ pub fn OldGroup.note_record(edit self, number: Size, key: [u8]?, is_set_aside: B
 pub fn OldGroup.warn_if_continued(edit self) {
   :continued(number) = self else return
   self = :closed
-  Log.line("safesplit: record {number} continues a group from an earlier run")
+  say("record {number} continues a group from an earlier run")
 }

@@ -5,6 +5,7 @@ import system
 import tasks
 import ./draft { Draft }
 import ./layout { Layout, is_part_name, set_aside_name }
+import ./messages { say, say_of }
 import ./old_files { OldFile, OldFiles }
 import ./out_folder { OutFolder }
 import ./packer { Part }
@@ -196,7 +197,7 @@ fn Output.announce_or_log(edit self, path: Path) {
     }
   }
 
-  if @announce_error is not none { Log.line("safesplit: {path} was saved, but not announced") }
+  if @announce_error is not none { say_of(path, "was saved, but not announced") }
 }
 
 // After a signal, a reader that is stuck mustn't use up the time for saving the last part.
@@ -238,7 +239,7 @@ pub fn Output.set_aside(edit self, record_number: Int, take draft: Draft) {
   to = @open_set_aside()
   draft.save_new(@folder.checked(), to, @layout.record_name(record_number))
   @count_set_aside(record_number, proof_only(file.bytes))
-  Log.line("safesplit: record {record_number} is too large for any part, so it's in {path}")
+  say("record {record_number} is too large for any part, so it's in {path}")
 }
 
 // The user may have made set-aside/ a link, and only a path can follow one.

@@ -4,6 +4,7 @@ part matching
 import io
 import ./export { Export, InputError, Next }
 import ./frame { Frame }
+import ./messages { say }
 import ./old_files { Mismatch, OldFile }
 import ./old_group { OldGroup }
 import ./output { AsideFile, LostPart, Output }
@@ -287,7 +288,7 @@ fn Splitter.warn_of_missing_key(edit self) {
   if not @settings.expects_keys or @has_warned_of_missing_key { return }
   @has_warned_of_missing_key = true
   n = @record_count + 1
-  Log.line("safesplit: record {n} is the first with no --key field, and such records stand alone")
+  say("record {n} is the first with no --key field, and such records stand alone")
 }
 
 // Only an export's last row can lack its line ending. This comes before the row is saved, so that
@@ -301,7 +302,7 @@ fn Splitter.check_ending(self, last_byte: u8?) {
 fn warn_of_missing_ending(number: Int) {
   claim Log.line called
 
-  Log.line("safesplit: record {number} has no line ending, so the export may have been cut short")
+  say("record {number} has no line ending, so the export may have been cut short")
 }
 
 fn Splitter.set_aside<S: Scanner>(edit self, edit export: Export<S>) {
