@@ -2,9 +2,9 @@
 import cli
 import io
 import sockets
-import system
 import unix { FileControl }
-import ./csv_scanner { CsvScanner, OtherSeparator }
+import ./csv_header { find_column, read_header }
+import ./csv_scanner { CsvScanner }
 import ./draft
 import ./export { Export, InputError }
 import ./frame { Frame }
@@ -16,8 +16,8 @@ import ./options { Options }
 import ./out_folder
 import ./output { BadFolder, LostPart, Output }
 import ./packer { Packer }
+import ./refusal { Refusal }
 import ./scanning { Scanner }
-import ./sep_line { is_sep_line }
 import ./source
 import ./splitter { Settings, Splitter }
 
@@ -98,9 +98,6 @@ table Exit   | code: u8 {
   bad_output | 4
 }
 
-// The options don't suit this export, so nothing was written.
-type Refusal { message: LogLine }
-
 fn report(exit: Exit, message: LogLine) -> Exit {
   say(message)
   exit
@@ -150,51 +147,6 @@ fn split_json(options: Options) -> Exit {
   var elements =
     export.open(options.file?.path(), JsonScanner.new(options.key, max_key_size: limit))
   split(edit elements, frame, options)
-}
-
-// The byte-order mark is repeated with the header, since spreadsheets go by it.
-fn read_header(edit rows: Export<CsvScanner>, limit: Size) -> List<u8> {
-  proved require rows.is_between_records()
-  claim if succeeds { rows.is_between_records() and result.size < limit }
-
-  mark = if rows.has_byte_order_mark { export.byte_order_mark[..] } else { [] }
-  max_size = limit - mark.size - 1
-  next = rows.next(max(max_size, sep_line.max_size))
-  if is_sep_line(rows.record) {
-    fail Refusal { message: "the export begins with a sep= line, so remove that line" }
-  }
-
-  // In UTF-16, half of a character can look like a separator.
-  has_nul = rows.record.has(0)
-  if not has_nul and rows.scanner.other_separator is some(other) { fail ask_for_separator(other) }
-  match next {
-    :fits if rows.record.size <= max_size => {
-      if has_nul { fail InputError.damaged(:nul_in_header, 0) }
-      concat([mark, rows.record])
-    }
-    :fits | :too_large => fail Refusal {
-      message: "the header leaves no room for a row under --limit",
-    }
-    :end => fail InputError.damaged(:no_header, 0)
-  }
-}
-
-fn ask_for_separator(other: OtherSeparator) -> Refusal {
-  found = system.unquoted_line(other.description)
-  advice: LogLine = "give --separator to say what is between its cells (--separator , keeps commas)"
-  Refusal { message: "the header has {found} outside quotes, so {advice}" }
-}
-
-fn find_column(names: [List<u8>], name: Str) -> Size {
-  wanted = system.raw_name_bytes(name)
-  column = names.find_where(each => each == wanted)
-    else fail Refusal { message: "the header has no column named {name}" }
-
-  if names[column + 1..].any(each => each == wanted) {
-    fail Refusal { message: "the header has more than one column named {name}" }
-  }
-
-  column
 }
 
 fn split<S: Scanner>(edit records: Export<S>, take frame: Frame, options: Options) -> Exit {
