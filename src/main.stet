@@ -13,7 +13,7 @@ import ./layout { Layout }
 import ./messages { say }
 import ./old_files { Mismatch }
 import ./options { Options }
-import ./out_folder
+import ./out_folder { OutputError }
 import ./output { BadFolder, LostPart, Output }
 import ./packer { Packer }
 import ./refusal { Refusal }
@@ -103,14 +103,7 @@ fn report(exit: Exit, message: LogLine) -> Exit {
   exit
 }
 
-fn report_failed_write(cause: io.Error) -> Exit {
-  if cause.reason is :changed { return report_lost_folder() }
-  report(:bad_output, "can't write {cause}, so the output is incomplete")
-}
-
-fn report_lost_folder() -> Exit {
-  report(:bad_output, "the --out folder was removed, renamed or replaced during the run")
-}
+fn report_failed_write(cause: OutputError) -> Exit { report(:bad_output, "{cause}") }
 
 fn report_mismatch(mismatch: Mismatch) -> Exit { report(:refused, "can't resume: {mismatch}") }
 
@@ -186,13 +179,13 @@ fn split<S: Scanner>(edit records: Export<S>, take frame: Frame, options: Option
 
   packer = Packer.new(frame, options.limit.bytes, options.max_records)
   var splitter = Splitter.new(output, packer, settings)
-  splitter.split(edit records) catch e {
+  split_in_folder(edit splitter, edit records) catch e {
     exit = match e {
       InputError(cause) => report(:bad_input, "{cause}")
-      _ if splitter.output.folder.has_gone() => report_lost_folder()
       Mismatch(mismatch) => return report_mismatch(mismatch)
       LostPart(lost) => report_failed_write(lost.cause)
-      io.Error(cause) => report_failed_write(cause)
+      OutputError(cause) => report_failed_write(cause)
+      io.Error(cause) => report_failed_write(:unwritable(cause))
     }
 
     // The counts would leave out the old files that are still to be matched.
@@ -212,6 +205,18 @@ fn split<S: Scanner>(edit records: Export<S>, take frame: Frame, options: Option
   report(exit, splitter.output.summary())
 }
 
+// If the folder has gone, that's the real cause of a mismatch or a failed write.
+fn split_in_folder<S: Scanner>(edit splitter: Splitter, edit records: Export<S>) {
+  splitter.split(edit records) catch e {
+    // A check that can't be made leaves the first failure standing.
+    if e is not InputError(_) {
+      splitter.output.folder.check() catch io.Error(_) {}
+    }
+
+    fail e
+  }
+}
+
 fn run(options: Options) -> Exit {
   claim is_earned(result)
 
@@ -221,7 +226,8 @@ fn run(options: Options) -> Exit {
       BadFolder(reason) => report(:refused, "{reason}")
       Mismatch(mismatch) => report_mismatch(mismatch)
       InputError(cause) => report(:bad_input, "{cause}")
-      io.Error(cause) => report_failed_write(cause)
+      OutputError(cause) => report_failed_write(cause)
+      io.Error(cause) => report_failed_write(:unwritable(cause))
     }
   }
 }

@@ -7,7 +7,7 @@ import ./draft { Draft }
 import ./layout { Layout, is_part_name, set_aside_name }
 import ./messages { say, say_of }
 import ./old_files { OldFile, OldFiles }
-import ./out_folder { OutFolder }
+import ./out_folder { OutFolder, OutputError }
 import ./packer { Part }
 
 // How long a path may wait for its reader after a signal.
@@ -25,14 +25,14 @@ pub type Output {
   pub readonly part_count: Size = 0,
   records_in_parts: Size = 0,
   pub readonly set_aside_count: Size = 0,
-  pub readonly announce_error: io.Error? = none,  // Nothing is announced after one.
+  pub readonly announce_error: OutputError? = none,  // Nothing is announced after one.
   pub readonly parts: ProofOnly<List<Part>> = proof_only([]),
   pub readonly aside_files: ProofOnly<List<AsideFile>> = proof_only([]),
 }
   claim @part_count == @parts.size and @set_aside_count == @aside_files.size
 
 // The run can't go on to a later part, which would hide the gap.
-pub data LostPart { cause: io.Error }
+pub data LostPart { cause: OutputError }
 
 pub type BadFolder = in_use | has_old_output | unusable(io.Error)
 
@@ -51,8 +51,8 @@ pub fn Output.open(take layout: Layout, is_resuming: Bool) -> Output {
   claim if succeeds { is_resuming or result.has_matched() }
 
   (folder, old_files) = reserve(layout, is_resuming) catch io.Error(e) {
-    // A disk that is full or failing, or a folder that has gone, says nothing about the choice.
-    if e.reason is :full | :other | :canceled | :changed { fail e }
+    // A disk that is full or failing says nothing about the choice of folder.
+    if e.reason is :full | :other | :canceled { fail e }
     fail BadFolder.unusable(e)
   }
 
@@ -66,6 +66,7 @@ fn reserve(layout: Layout, is_resuming: Bool) -> (OutFolder, OldFiles) {
   }
 
   old_files = inspect(folder, layout, is_resuming) catch e {
+    // If the folder has gone, that's the real cause, and any files that were seen weren't its own.
     folder.check()
     fail e
   }
@@ -170,8 +171,11 @@ pub fn Output.save_part(edit self, part: Part) {
   name = @layout.part_name(@part_count + 1)
 
   // A signal mustn't stop this, since the part's records can't be read again.
-  tasks.uncanceled(forever, () => @folder.checked().save_new(name, part.bytes)) catch cause {
-    fail LostPart { cause }
+  tasks.uncanceled(forever, () => @folder.checked().save_new(name, part.bytes)) catch e {
+    fail match e {
+      OutputError(cause) => LostPart { cause }
+      io.Error(cause) => LostPart { cause: :unwritable(cause) }
+    }
   }
 
   @count_part(part)
@@ -193,7 +197,10 @@ fn Output.announce_or_log(edit self, path: Path) {
       @folder.check()
       announce(path)
     } catch e {
-      @announce_error = e
+      @announce_error = match e {
+        OutputError(cause) => cause
+        io.Error(cause) => OutputError.unwritable(cause)
+      }
     }
   }
 

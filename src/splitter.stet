@@ -205,6 +205,9 @@ pub fn Splitter.split<S: Scanner>(edit self, edit export: Export<S>) {
   // A JSON array's last part is finished at its bracket, even if the pipe stays open.
   @save_last_part()
   export.read_to_end()
+
+  // The folder may have gone since the last save, and a success would then promise files that
+  // aren't there.
   @output.folder.check()
 }
 
