@@ -1,7 +1,8 @@
 // Reads a CSV export's header, and refuses one that its rows can't be split under.
 import system
 import ./csv_scanner { CsvScanner, OtherSeparator }
-import ./export { Export, InputError }
+import ./export { Export }
+import ./input_error { InputError }
 import ./refusal { Refusal }
 import ./sep_line { is_sep_line }
 

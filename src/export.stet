@@ -3,28 +3,12 @@
 import io
 import system
 import tasks
+import ./input_error { InputError }
 import ./rules { Found, Record }
-import ./scanning { Problem, Scanner }
+import ./scanning { Scanner }
 import ./source { Source }
 
 pub const byte_order_mark: [u8; 3] = [0xef, 0xbb, 0xbf]
-
-pub type InputError = unreadable(io.Error) | damaged(problem: Problem, offset: Int) | interrupted
-
-pub InputError is Shown {
-  fn text(self) -> LogLine {
-    match self {
-      :unreadable(e) if e.reason is :changed => "{e.path} changed before its end was read"
-      :unreadable(e) => "can't read {e}"
-      :interrupted => "interrupted by a signal"
-      :damaged(problem, offset) => "at byte {offset}: {system.unquoted_line(problem.message)}"
-    }
-  }
-}
-
-fn read_error(e: io.Error) -> InputError {
-  if e.reason is :canceled { :interrupted } else { :unreadable(e) }
-}
 
 pub type Export<S: Scanner> {
   pub scanner: S,
@@ -104,9 +88,9 @@ pub fn open<S: Scanner>(path: Path?, take scanner: S) -> Export<S> {
     }
   }
 
-  source = Source.open(path) catch e { fail read_error(e) }
+  source = Source.open(path)
   var input = source.reader()
-  _ = source.fill(edit input, byte_order_mark.size) catch e { fail read_error(e) }
+  _ = source.fill(edit input, byte_order_mark.size)
 
   // A cut after an LF byte would fall in the middle of a UTF-16 character.
   if input.buffered() is [0xff, 0xfe, ..] | [0xfe, 0xff, ..] { fail InputError.damaged(:utf16, 0) }
@@ -226,7 +210,7 @@ fn Export.read_piece(edit self) -> Bool {
     }
   }
 
-  size = @source.fill(edit @input, 1) catch e { fail read_error(e) }
+  size = @source.fill(edit @input, 1)
 
   // Ctrl-C stops the exporter too, so the end of the input may then be in the middle of a row.
   if size == 0 and tasks.is_canceled() { fail InputError.interrupted }

@@ -6,8 +6,9 @@ import unix { FileControl }
 import ./csv_header { find_column, read_header }
 import ./csv_scanner { CsvScanner }
 import ./draft
-import ./export { Export, InputError }
+import ./export { Export }
 import ./frame { Frame }
+import ./input_error { InputError }
 import ./json_scanner { JsonScanner }
 import ./layout { Layout }
 import ./messages { say }

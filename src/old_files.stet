@@ -138,6 +138,8 @@ pub fn OldFile.compare(edit self, piece: [u8]) {
   if @has_difference { return }
   if @matched_size + piece.size > @buffer_offset + @buffer.size {
     size = min(max(piece.size, read_size), @unmatched_size())
+
+    // It ends too soon only if it has been shortened since it was opened.
     @buffer = @file.read_exact(@matched_size, size) else fail @file.error(:changed)
     @buffer_offset = @matched_size
   }

@@ -1,6 +1,7 @@
 // Where the export comes from. A regular file has to keep its size and modification time until its
 // end is read, or the parts could mix two exports, or leave out rows that were added.
 import io
+import ./input_error { InputError }
 
 pub type Source {
   file: io.File?,   // This is none for a standard input that can only be read in order.
@@ -9,9 +10,17 @@ pub type Source {
 
 // Opens standard input if there's no path.
 pub fn Source.open(path: Path?) -> Source {
-  file = if path is some(named) { some(io.open(named)) } else { io.open_stdin() }
-  start = stat(file)
-  Source { file, start: if start?.kind == :file { start } else { none } }
+  {
+    file = if path is some(named) { some(io.open(named)) } else { io.open_stdin() }
+    start = stat(file)
+    Source { file, start: if start?.kind == :file { start } else { none } }
+  } catch e {
+    fail read_error(e)
+  }
+}
+
+fn read_error(e: io.Error) -> InputError {
+  if e.reason is :canceled { :interrupted } else { :unreadable(e) }
 }
 
 // Asking the open file, and not its name, is why a rename or a removal is no change.
@@ -27,15 +36,17 @@ pub fn Source.reader(self) -> io.Reader {
   if @file is some(file) { file.reader() } else { io.stdin() }
 }
 
-// Like `input.fill`, but fails with `changed` unless all that it has read is from before any
-// change. That goes for the end of the file too.
+// Like `input.fill`, but fails with `InputError.changed` unless all that it has read is from before
+// any change. That goes for the end of the file too.
 pub inline fn Source.fill(self, edit input: io.Reader, wanted: Int) -> Int {
   has_to_read = input.buffered().size < wanted
 
-  // The reader fails by itself if the file has become shorter, but doesn't say why.
+  // This is called even with nothing to read, since it's what tells the proofs that the buffer
+  // holds the file's bytes.
   size = input.fill(wanted) catch e {
+    // The reader fails by itself if the file has become shorter, but doesn't say why.
     @check(input.name)
-    fail e
+    fail read_error(e)
   }
 
   if has_to_read { @check(input.name) }
@@ -44,8 +55,6 @@ pub inline fn Source.fill(self, edit input: io.Reader, wanted: Int) -> Int {
 
 fn Source.check(self, name: Str) {
   start = @start else return
-  now = stat(@file)
-  if now?.size != start.size or now?.modified != start.modified {
-    fail io.Error { path: name, reason: :changed }
-  }
+  now = stat(@file) catch e { fail read_error(e) }
+  if now?.size != start.size or now?.modified != start.modified { fail InputError.changed(name) }
 }

@@ -2,8 +2,9 @@
 part matching
 
 import io
-import ./export { Export, InputError, Next }
+import ./export { Export, Next }
 import ./frame { Frame }
+import ./input_error { InputError }
 import ./messages { say }
 import ./old_files { Mismatch, OldFile }
 import ./old_group { OldGroup }
