@@ -14,8 +14,8 @@ import ./layout { Layout }
 import ./messages { say }
 import ./old_files { Mismatch }
 import ./options { Options }
-import ./out_folder { OutputError }
-import ./output { BadFolder, LostPart, Output }
+import ./out_folder { BadFolder, OutputError }
+import ./output { LostPart, Output }
 import ./packer { Packer }
 import ./refusal { Refusal }
 import ./scanning { Scanner }

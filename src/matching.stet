@@ -107,7 +107,7 @@ fn Splitter.hold(edit self, text: [u8], key: [u8]?) {
 
   number = @record_count + 1
   if @output.next_old_set_aside() == number {
-    fail Mismatch.stray(@output.layout.set_aside_path(number))
+    fail Mismatch.stray(@output.folder.layout.set_aside_path(number))
   }
 
   if not @packer.has_room_for(text) {
@@ -145,7 +145,7 @@ fn Splitter.match_set_aside<S: Scanner>(edit self, edit export: Export<S>) {
   claim before Output.count_old_set_aside(_, _, file) { file.is_faithful() }
 
   number = @record_count + 1
-  path = @output.layout.set_aside_path(number)
+  path = @output.folder.layout.set_aside_path(number)
   if @output.next_old_set_aside() != number {
     while export.is_mid_record { export.next_piece() }
     if not @output.has_unmatched_part() { fail Mismatch.missing(path) }

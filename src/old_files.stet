@@ -1,7 +1,7 @@
 // The files that earlier runs left in the output folder.
 import io
 import unix { FileInfo }
-import ./layout { Layout, is_part_name }
+import ./layout { Layout, is_part_name, set_aside_name }
 import ./sink { Sink, stays_faithful }
 
 // Why the run can't carry on after the old files.
@@ -39,6 +39,13 @@ pub data OldFiles {
 // Checks the files' names. Their contents are compared as the export is read.
 pub fn OldFiles.find(layout: Layout) -> OldFiles {
   OldFiles { part_count: count_parts(layout), set_aside_numbers: list_set_aside(layout) }
+}
+
+// A run that fails to save its first large record can leave set-aside/ empty.
+pub fn has_output(layout: Layout) -> Bool {
+  names = io.list_names(layout.folder)
+  if names.any(name => is_part_name(name)) { return true }
+  names.has(set_aside_name) and not io.list_names(layout.set_aside_folder()).is_empty()
 }
 
 pub fn OldFiles.is_empty(self) -> Bool { @part_count == 0 and @set_aside_numbers.is_empty() }

@@ -1,10 +1,10 @@
-// The output folder. Parts go on standard output by name, and everything else on standard error, so
-// that a script can upload each line that it reads.
+// Fills the output folder. Parts go on standard output by name, and everything else on standard
+// error, so that a script can upload each line that it reads.
 import io
 import system
 import tasks
 import ./draft { Draft }
-import ./layout { Layout, is_part_name, set_aside_name }
+import ./layout { Layout, set_aside_name }
 import ./messages { say, say_of }
 import ./old_files { OldFile, OldFiles }
 import ./out_folder { OutFolder, OutputError }
@@ -19,7 +19,6 @@ pub spec data AsideFile { number: Int, bytes: List<u8> }
 // The counts cover the old files that have matched, and then those that this run has saved. `parts`
 // and `aside_files` exist only for the claims, and list the same files.
 pub type Output {
-  pub readonly layout: Layout,
   pub readonly folder: OutFolder,
   pub readonly old_files: OldFiles,
   pub readonly part_count: Size = 0,
@@ -34,67 +33,12 @@ pub type Output {
 // The run can't go on to a later part, which would hide the gap.
 pub data LostPart { cause: OutputError }
 
-pub type BadFolder = in_use | has_old_output | unusable(io.Error)
-
-pub BadFolder is Shown {
-  fn text(self) -> LogLine {
-    match self {
-      :in_use => "another run is writing to the --out folder"
-      :has_old_output => "the --out folder has an earlier run's parts or set-aside records"
-      :unusable(e) => "the --out folder can't be used: {e}"
-    }
-  }
-}
-
 pub fn Output.open(take layout: Layout, is_resuming: Bool) -> Output {
   claim if succeeds { result.parts == [] and result.aside_files == [] }
   claim if succeeds { is_resuming or result.has_matched() }
 
-  (folder, old_files) = reserve(layout, is_resuming) catch io.Error(e) {
-    // A disk that is full or failing says nothing about the choice of folder.
-    if e.reason is :full | :other | :canceled { fail e }
-    fail BadFolder.unusable(e)
-  }
-
-  Output { layout, folder, old_files }
-}
-
-// The parts of two runs in one folder would pass for a single export.
-fn reserve(layout: Layout, is_resuming: Bool) -> (OutFolder, OldFiles) {
-  folder = OutFolder.open(layout.folder) catch io.Error { reason: :busy, .. } {
-    fail BadFolder.in_use
-  }
-
-  old_files = inspect(folder, layout, is_resuming) catch e {
-    // If the folder has gone, that's the real cause, and any files that were seen weren't its own.
-    folder.check()
-    fail e
-  }
-
-  (folder, old_files)
-}
-
-fn inspect(folder: OutFolder, layout: Layout, is_resuming: Bool) -> OldFiles {
-  if not is_resuming and has_output(layout) { fail BadFolder.has_old_output }
-  old_files = if is_resuming { OldFiles.find(layout) } else { OldFiles {} }
-
-  // An earlier run may have ended after it named a file, and before that name was on the disk.
-  if not old_files.is_empty() {
-    io.sync(layout.folder)
-    io.sync(layout.set_aside_folder())
-  }
-
-  // Finds out that the folder is read-only before a part's worth of the pipe has been used up.
-  trial = Draft.create(folder.checked())
-  _ = take trial
-  old_files
-}
-
-// A run that fails to save its first large record can leave set-aside/ empty.
-fn has_output(layout: Layout) -> Bool {
-  names = io.list_names(layout.folder)
-  if names.any(name => is_part_name(name)) { return true }
-  names.has(set_aside_name) and not io.list_names(layout.set_aside_folder()).is_empty()
+  (folder, old_files) = out_folder.reserve(layout, is_resuming)
+  Output { folder, old_files }
 }
 
 pub fn Output.summary(self) -> LogLine {
@@ -115,12 +59,12 @@ pub fn Output.has_matched(self) -> Bool {
   not @has_unmatched_part() and @next_old_set_aside() is none
 }
 
-pub fn Output.next_part_path(self) -> Path { @layout.part_path(@part_count + 1) }
+pub fn Output.next_part_path(self) -> Path { @folder.layout.part_path(@part_count + 1) }
 
 // Returns the old file that is being matched, or is due next.
 pub fn Output.next_unmatched_path(self) -> Path {
   if not @has_unmatched_part() and @next_old_set_aside() is some(number) {
-    return @layout.set_aside_path(number)
+    return @folder.layout.set_aside_path(number)
   }
 
   @next_part_path()
@@ -155,7 +99,7 @@ pub fn Output.save_part(edit self, part: Part) {
   proved require @has_matched()
   claim before announce(announced) {
     any io.Folder.save_new(_, name, bytes, _, durable) returned _ {
-      durable and bytes == part.bytes and identical(announced, (old @layout).path_of(name))
+      durable and bytes == part.bytes and identical(announced, (old @folder.layout).path_of(name))
     }
   }
 
@@ -168,7 +112,7 @@ pub fn Output.save_part(edit self, part: Part) {
 
   claim @aside_files == old @aside_files and @has_matched()
 
-  name = @layout.part_name(@part_count + 1)
+  name = @folder.layout.part_name(@part_count + 1)
 
   // A signal mustn't stop this, since the part's records can't be read again.
   tasks.uncanceled(forever, () => @folder.checked().save_new(name, part.bytes)) catch e {
@@ -179,7 +123,7 @@ pub fn Output.save_part(edit self, part: Part) {
   }
 
   @count_part(part)
-  @announce_or_log(@layout.path_of(name))
+  @announce_or_log(@folder.layout.path_of(name))
 }
 
 pub fn Output.announce_old_parts(edit self, from: Int) {
@@ -187,7 +131,7 @@ pub fn Output.announce_old_parts(edit self, from: Int) {
   claim @has_matched() and @parts == old @parts and @aside_files == old @aside_files
   claim if succeeds { @announce_error is none }
 
-  for number in from..=@old_files.part_count { @announce_or_log(@layout.part_path(number)) }
+  for number in from..=@old_files.part_count { @announce_or_log(@folder.layout.part_path(number)) }
   @check_announcements()
 }
 
@@ -242,9 +186,9 @@ pub fn Output.set_aside(edit self, record_number: Int, take draft: Draft) {
   claim if fails { @aside_files == old @aside_files }
   claim @parts == old @parts and @has_matched()
 
-  path = @layout.set_aside_path(record_number)
+  path = @folder.layout.set_aside_path(record_number)
   to = @open_set_aside()
-  draft.save_new(@folder.checked(), to, @layout.record_name(record_number))
+  draft.save_new(@folder.checked(), to, @folder.layout.record_name(record_number))
   @count_set_aside(record_number, proof_only(file.bytes))
   say("record {record_number} is too large for any part, so it's in {path}")
 }
@@ -256,6 +200,6 @@ fn Output.open_set_aside(self) -> io.Folder {
     if @set_aside_count == 0 { folder.make_folders(set_aside_name) }
     folder.subfolder(set_aside_name)
   } catch io.Error { reason: :link, .. } {
-    io.Folder.open_to_edit(@layout.set_aside_folder())
+    io.Folder.open_to_edit(@folder.layout.set_aside_folder())
   }
 }
