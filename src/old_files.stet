@@ -1,7 +1,7 @@
 // The files that earlier runs left in the output folder.
 import io
 import unix { FileInfo }
-import ./layout { Layout, is_part_name, set_aside_name }
+import ./layout { Layout, is_part_name }
 import ./sink { Sink, stays_faithful }
 
 // Why the run can't carry on after the old files.
@@ -41,11 +41,22 @@ pub fn OldFiles.find(layout: Layout) -> OldFiles {
   OldFiles { part_count: count_parts(layout), set_aside_numbers: list_set_aside(layout) }
 }
 
-// A run that fails to save its first large record can leave set-aside/ empty.
+// Whether `OldFiles.find` would find anything, even under a name that is a mismatch. An empty
+// set-aside/ doesn't count, since a run that fails to save its first large record can leave one.
 pub fn has_output(layout: Layout) -> Bool {
-  names = io.list_names(layout.folder)
-  if names.any(name => is_part_name(name)) { return true }
-  names.has(set_aside_name) and not io.list_names(layout.set_aside_folder()).is_empty()
+  {
+    if count_parts(layout) > 0 { return true }
+
+    // A pipe or an unreadable file would otherwise be reported as one that can't be opened.
+    folder = layout.set_aside_folder()
+    if io.stat(folder) is some(found) and found.kind is not :folder {
+      fail io.error(folder, :not_folder)
+    }
+
+    not list_set_aside(layout).is_empty()
+  } catch Mismatch(_) {
+    true
+  }
 }
 
 pub fn OldFiles.is_empty(self) -> Bool { @part_count == 0 and @set_aside_numbers.is_empty() }
