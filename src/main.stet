@@ -6,16 +6,15 @@ import unix { FileControl }
 import ./csv_header { find_column, read_header }
 import ./csv_scanner { CsvScanner }
 import ./draft
+import ./ending { Exit, report_early_stop, report_failure, report_finish }
 import ./export { Export }
 import ./frame { Frame }
 import ./input_error { InputError }
 import ./json_scanner { JsonScanner }
 import ./layout { Layout }
-import ./messages { say }
-import ./old_files { Mismatch }
 import ./options { Options }
-import ./out_folder { BadFolder, OutputError }
-import ./output { LostPart, Output }
+import ./out_folder
+import ./output { Output }
 import ./packer { Packer }
 import ./refusal { Refusal }
 import ./scanning { Scanner }
@@ -91,23 +90,6 @@ claim never uses io.Reader.fill except [source.Source.fill]
 // How long the open part may take to be saved and announced after a signal.
 const grace_period = 30s
 
-table Exit   | code: u8 {
-  success    | 0
-  set_aside  | 1
-  refused    | 2
-  bad_input  | 3
-  bad_output | 4
-}
-
-fn report(exit: Exit, message: LogLine) -> Exit {
-  say(message)
-  exit
-}
-
-fn report_failed_write(cause: OutputError) -> Exit { report(:bad_output, "{cause}") }
-
-fn report_mismatch(mismatch: Mismatch) -> Exit { report(:refused, "can't resume: {mismatch}") }
-
 fn split_export(options: Options) -> Exit {
   match options.format {
     :csv => split_csv(options)
@@ -161,49 +143,28 @@ fn split<S: Scanner>(edit records: Export<S>, take frame: Frame, options: Option
 
   claim before Splitter.split(splitter, _) { splitter.settings.is_resuming == options.resume }
 
-  layout = Layout { folder: options.out.path(), extension: options.format.name }
-  output = Output.open(layout, is_resuming: options.resume)
-  first_new_part = output.old_files.part_count + 1
-  announce_from = options.announce_from else first_new_part
-  if announce_from > first_new_part {
-    fail Refusal {
-      message: "--announce-from {announce_from} is past the first new part, which is {first_new_part}",
-    }
+  var splitter = start_splitter(frame, options)
+  report_failure(() => split_in_folder(edit splitter, edit records)) catch exit {
+    // A mismatch is a refusal, which has saved nothing.
+    if exit is not :refused { report_early_stop(splitter.output) }
+    return exit
   }
 
+  report_finish(splitter.output, options.format)
+}
+
+// Takes the --out folder.
+fn start_splitter(take frame: Frame, options: Options) -> Splitter {
+  layout = Layout { folder: options.out.path(), extension: options.format.name }
+  output = Output.open(layout, is_resuming: options.resume)
   settings = Settings {
     expects_keys: options.key is not none,
     expects_line_endings: options.format is :csv,
     is_resuming: options.resume,
-    announce_from,
+    announce_from: options.first_part_to_announce(first_new_part: output.old_files.part_count + 1),
   }
 
-  packer = Packer.new(frame, options.limit.bytes, options.max_records)
-  var splitter = Splitter.new(output, packer, settings)
-  split_in_folder(edit splitter, edit records) catch e {
-    exit = match e {
-      InputError(cause) => report(:bad_input, "{cause}")
-      Mismatch(mismatch) => return report_mismatch(mismatch)
-      LostPart(lost) => report_failed_write(lost.cause)
-      OutputError(cause) => report_failed_write(cause)
-      io.Error(cause) => report_failed_write(:unwritable(cause))
-    }
-
-    // The counts would leave out the old files that are still to be matched.
-    if not splitter.output.has_matched() {
-      return report(exit, "stopped early, while matching the old files, so nothing new was saved")
-    }
-
-    return report(exit, "stopped early, after {splitter.output.summary()}")
-  }
-
-  has_records = splitter.output.part_count + splitter.output.set_aside_count > 0
-  if options.format is :csv and not has_records {
-    say("the export has only a header, so it may have been cut short or not be CSV")
-  }
-
-  exit: Exit = if splitter.output.set_aside_count > 0 { :set_aside } else { :success }
-  report(exit, splitter.output.summary())
+  Splitter.new(output, Packer.new(frame, options.limit.bytes, options.max_records), settings)
 }
 
 // If the folder has gone, that's the real cause of a mismatch or a failed write.
@@ -221,16 +182,7 @@ fn split_in_folder<S: Scanner>(edit splitter: Splitter, edit records: Export<S>)
 fn run(options: Options) -> Exit {
   claim is_earned(result)
 
-  split_export(options) catch e {
-    match e {
-      Refusal(refusal) => report(:refused, refusal.message)
-      BadFolder(reason) => report(:refused, "{reason}")
-      Mismatch(mismatch) => report_mismatch(mismatch)
-      InputError(cause) => report(:bad_input, "{cause}")
-      OutputError(cause) => report_failed_write(cause)
-      io.Error(cause) => report_failed_write(:unwritable(cause))
-    }
-  }
+  report_failure(() => split_export(options)) catch exit { exit }
 }
 
 // The splitter read the export to its end, and saved every record.

@@ -3,6 +3,7 @@ import cli
 import csv
 import settings
 import ./packer { MaxRecords }
+import ./refusal { Refusal }
 
 // Cuts an export into numbered files under a size limit, and prints each one's path when it's
 // finished. Records that are too large for any part go in the folder's set-aside/.
@@ -23,6 +24,17 @@ pub data Options {
 
 // Each part's path is announced as one line, and begins with the folder's.
 fn is_one_line(text: Str) -> Bool { not text.has('\n') and not text.has('\r') }
+
+pub fn Options.first_part_to_announce(self, first_new_part: Int) -> Int {
+  number = @announce_from else return first_new_part
+  if number > first_new_part {
+    fail Refusal {
+      message: "--announce-from {number} is past the first new part, which is {first_new_part}",
+    }
+  }
+
+  number
+}
 
 pub type PartNumber = Int where it >= 1, "must be 1 or more"
 
