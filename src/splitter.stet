@@ -243,7 +243,7 @@ fn Splitter.add_records<S: Scanner>(edit self, edit export: Export<S>) {
 
 // Every record is taken here, whether it's for a new file or is matched with an old one. `place`
 // gets one that fits in a part, with its key, and `place_large` reads the rest of one that doesn't.
-fn Splitter.take_record<S: Scanner, E>(
+inline fn Splitter.take_record<S: Scanner, E>(
   edit self,
   edit export: Export<S>,
   place: fn(edit Splitter, [u8], [u8]?) fails E,
@@ -252,9 +252,10 @@ fn Splitter.take_record<S: Scanner, E>(
   next = export.next(@packer.room())
   match next {
     :fits => {
-      if export.scanner.key() is none { @warn_of_missing_key() }
+      key = export.scanner.key()
+      if key is none { @warn_of_missing_key() }
       @check_ending(export.record.last())
-      place(edit self, export.record, export.scanner.key())
+      place(edit self, export.record, key)
     }
     :too_large => place_large(edit self, edit export)
     :end => return next
