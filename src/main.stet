@@ -91,6 +91,8 @@ claim never uses io.Reader.fill except [source.Source.fill]
 const grace_period = 30s
 
 fn split_export(options: Options) -> Exit {
+  claim if succeeds { is_earned(result) }
+
   match options.format {
     :csv => split_csv(options)
     :json => split_json(options)
@@ -155,6 +157,15 @@ fn split<S: Scanner>(edit records: Export<S>, take frame: Frame, options: Option
 
 // Takes the --out folder.
 fn start_splitter(take frame: Frame, options: Options) -> Splitter {
+  proved require frame.room(options.limit.bytes) >= 1
+  claim if succeeds {
+    result.can_start()
+      and result.limit() == options.limit.bytes
+      and result.max_records() == options.max_records
+      and result.settings.expects_line_endings == (options.format is :csv)
+      and result.settings.is_resuming == options.resume
+  }
+
   layout = Layout { folder: options.out.path(), extension: options.format.name }
   output = Output.open(layout, is_resuming: options.resume)
   settings = Settings {
@@ -169,6 +180,8 @@ fn start_splitter(take frame: Frame, options: Options) -> Splitter {
 
 // If the folder has gone, that's the real cause of a mismatch or a failed write.
 fn split_in_folder<S: Scanner>(edit splitter: Splitter, edit records: Export<S>) {
+  proved require records.is_between_records() and splitter.can_start()
+
   splitter.split(edit records) catch e {
     // A check that can't be made leaves the first failure standing.
     if e is not InputError(_) {

@@ -87,6 +87,14 @@ spec fn Splitter.has_group_of(self, records: [Record]) -> Bool {
 
 pub spec fn Splitter.is_ready(self) -> Bool { @accounts_for(@records) and @has_group_of(@records) }
 
+// Only --resume may have old files to match.
+pub spec fn Splitter.can_start(self) -> Bool {
+  @is_ready()
+    and @records == []
+    and (@settings.is_resuming or @output.has_matched())
+    and @output.announce_error is none
+}
+
 pub spec fn Splitter.has_saved_all(self) -> Bool {
   @accounts_for(@records) and @packer.held() == []
 }
@@ -151,8 +159,7 @@ pub fn Splitter.new(take output: Output, take packer: Packer, settings: Settings
 }
 
 pub fn Splitter.split<S: Scanner>(edit self, edit export: Export<S>) {
-  proved require export.is_between_records() and @is_ready() and @records == []
-  proved require (@settings.is_resuming or @output.has_matched()) and @output.announce_error is none
+  proved require export.is_between_records() and @can_start()
   claim @has_settings_of(old self)
   claim before Output.save_part(_, part) { part.bytes.size <= old @limit() }
   claim before Output.save_part(_, part) {
@@ -272,6 +279,7 @@ fn Splitter.pack(edit self, text: [u8], key: [u8]?) {
   proved require @is_ready() and @output.has_matched() and text.size <= @packer.room()
   claim @has_settings_of(old self) and @output.has_matched() and @records == old @records
   claim if succeeds { @accounts_for(records) and @has_group_of(records) }
+  claim if fails { Output.save_part failed _ }
 
   parts = @packer.add(text, key)
   if not parts.is_empty() { @old_group.warn_if_continued() }
@@ -337,6 +345,7 @@ fn Splitter.set_aside<S: Scanner>(edit self, edit export: Export<S>) {
   {
     var draft = @output.start_draft()
     @pass_large_record(edit export, edit draft)
+    prove draft.contents == @packer.frame.file([export.text()])
     @output.set_aside(@record_count + 1, draft)
   } catch io.Error { reason: :canceled, .. } {
     fail InputError.interrupted
