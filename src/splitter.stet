@@ -243,7 +243,13 @@ fn Splitter.add_records<S: Scanner>(edit self, edit export: Export<S>) {
     invariant @output.has_matched() and @output.announce_error is none
     invariant @has_checked_endings_since(old self)
 
+    spec earlier = @records
     if @take_record(edit export, Splitter.pack, Splitter.set_aside) is :end { return }
+
+    // Without these steps, the proof takes minutes.
+    prove @records == earlier + [export.latest()]
+    prove @accounts_for(@records)
+    prove @has_group_of(@records)
     @output.check_announcements()
   }
 }
@@ -405,6 +411,7 @@ fn Splitter.save_last_part(edit self) {
   proved require @accounts_for(@records) and @output.has_matched()
   claim @has_settings_of(old self) and @records == old @records
   claim @has_saved_all() or (fails and Output.save_part failed _)
+  claim if succeeds { @output.announce_error is none }
 
   @old_group.warn_if_continued()
   if @packer.finish() is some(part) { @output.save_part(part) }
