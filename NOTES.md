@@ -28,13 +28,17 @@ The input
 - An input with no header or no array is damaged.
 - Its end is read once the run asks for more and finds none. Until then a change to the file stops the
   run, even if all the bytes were already in memory, or a script had read the first lines of `< FILE`.
+- If the file is renamed or removed, or another is renamed over it, the run goes on with the one that
+  it opened.
 - A CSV export's last part is saved after the end is read. A JSON array's is saved and announced at
   its closing bracket, even with `--resume` and even if damage follows.
 
 Parts
 - A limit that leaves no room after the header or the brackets is refused, and so is a `--max-records`
   above 2^63 - 1.
-- An export with no records makes no parts.
+- An export with no records makes no parts, and an empty JSON array gets no warning.
+- `--max-records` takes a whole number, and counts records and not lines. The header, a blank line
+  that's dropped and a record that's set aside don't count.
 - A part that is exactly full, of bytes or of records, waits for the next record that isn't set
   aside, or the end of the run.
 - Numbers in file names have six digits, and more after 999,999.
@@ -42,7 +46,8 @@ Parts
   by the record's position in the export, which counts from 1 and leaves out the header.
 
 Groups
-- A group that is too large for any part starts a new part, and later groups may share its last one.
+- A group that would take a part past either limit moves whole to the next, so a part may end short.
+  One that is too large for any part starts a new part, and later groups may share its last one.
 - A record that is set aside ends the group before it only if its key is different. The rest of its
   own group goes into the parts, and stays together if it fits in one.
 - A record with no key, such as a short row, is a group by itself. The first that goes in a part
@@ -76,6 +81,8 @@ Resuming
   have to fit in one part, or else the next part counts as missing.
 - Earlier output under a name that this run wouldn't give is a mismatch, such as a part in the other
   format, part-000001.csv.gz or any other file in set-aside/. So is an old file that can't be read.
+- A mismatch, or an export that ends too soon, is reported with a file's name. The summary and the
+  exit code cover old and new files together, and old parts are announced before new ones.
 - The names are checked first, and then the records in the export's order. The first problem decides
   the exit code, and a record with damage in it counts as damage and not as a mismatch.
 - Matching ends at the last record that an old file holds, and doesn't wait for the next. A run that
@@ -89,17 +96,21 @@ CSV
 - Rows end in LF or CR LF, and keep their endings. They may have more or fewer cells than the header.
 - Blank lines aren't records, and are dropped, unless they follow a header with just one column.
 - The warning for a last record with no line feed gives its position, and comes once it has been
-  read. A partly read row that is left out gets none, and a header alone gets only its own warning.
+  read, before the summary. A partly read row that is left out gets none, and a header alone gets only
+  its own warning.
 - A quote is special only at the start of a cell, so `5" pipe` is data. Text after a closing quote is
   damage, unless it's a separator that gets the header refused.
 - A header with a NUL byte, or a lone CR outside quotes, is damaged.
-- The refusal for a missing `--separator` names the first such character, and comes instead of any
-  complaint about `--key`. Other damage in the header comes ahead of it, and exits with 3. But once a
-  quote may belong to the other separator, as in `a;"b` or `"a";b`, the rest of that line is checked
-  only for a NUL or a lone CR.
+- Any `--separator` turns off the check for another one. Without it, a header that has one is refused
+  even if it has commas too. The refusal names the first such character, and comes instead of any
+  complaint about `--key`.
+- Other damage in the header comes ahead of that refusal, and exits with 3. But once a quote may belong
+  to the other separator, as in `a;"b` or `"a";b`, the rest of that line is checked only for a NUL or a
+  lone CR.
 - A header that is too large for the limit isn't read to its end, so it may be refused for its size
-  before another separator or damage is seen. But a `sep=` line is refused as such however small the
-  limit is, and even after blank lines.
+  before another separator or damage is seen.
+- A `sep=` line is just `sep=` and one ASCII character, in any letter case, bare or all in quotes. It's
+  refused as such with or without `--separator`, however small the limit is, and even after blank lines.
 - `--key` has to name exactly one column, in the export's own encoding. Keys are compared byte for
   byte, once their quoting is undone, and an empty cell is a key too.
 - Any encoding that extends ASCII passes through, within README.md's limit for Shift JIS. A UTF-8
