@@ -18,7 +18,7 @@ pub table Exit | code: u8 {
 
 // If `work` fails, this tells the user why, and fails with the Exit for that. No failure gets its
 // exit code anywhere else.
-pub fn report_failure<T>(
+pub inline fn report_failure<T>(
   work: fn() -> T fails Refusal | BadFolder | Mismatch | InputError | OutputError | LostPart | io.Error,
 ) -> T {
   work() catch e {

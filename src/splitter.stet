@@ -243,11 +243,9 @@ fn Splitter.add_records<S: Scanner>(edit self, edit export: Export<S>) {
     invariant @output.has_matched() and @output.announce_error is none
     invariant @has_checked_endings_since(old self)
 
-    spec earlier = @records
     if @take_record(edit export, Splitter.pack, Splitter.set_aside) is :end { return }
 
     // Without these steps, the proof takes minutes.
-    prove @records == earlier + [export.latest()]
     prove @accounts_for(@records)
     prove @has_group_of(@records)
     @output.check_announcements()
